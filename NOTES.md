@@ -1,0 +1,26 @@
+# Notes
+
+## Open questions about the spec
+- **What happens when a run is due before its supplier has run?** Say a daily job needs Saturday's
+  premiums, which are collected on Monday. The run is held: it keeps its dates, and goes on the
+  first workday of its own calendar on which its suppliers have run. It isn't cut short.
+- **Which dates does the close on the third workday cover?** The spec doesn't say, so the operator
+  chooses for each job: up to the night that it's due, the day before, or the end of the month
+  before. No run covers a date that is still to come.
+- **Where does a month end split a run?** Into two runs that are due on the same night. There's no
+  extra run on the month's last day, since the bank may be closed then.
+- **May a catch-up run go on a night when its calendar is closed?** No, for the same reason. Missed
+  runs aren't merged either, so each has the dates that it would have had.
+- **Can a job need other dates than its own, such as yesterday's?** No. It needs its own dates from
+  each supplier, so jobs that need each other in a circle are refused.
+- **Which way does an evening change of date go?** A business date always begins on its own calendar
+  date. With a change at 18:00, Monday lasts from Monday 18:00 to Tuesday 18:00.
+
+## Rules that must always hold
+1. Each job's runs cover every date exactly once, weekends and holidays included.
+2. A run never comes before the runs that supply its dates, and it's linked to just those runs.
+3. A job that respects month ends never covers two months in one run.
+4. No job runs on a night when its calendar is closed, or processes a date that is still to come.
+5. No run is held longer than its suppliers and its calendar make it.
+6. Catching up after an outage repeats no date and skips none, and keeps the rules above.
+7. The business date never goes backward, even when the clocks do.
