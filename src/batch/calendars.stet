@@ -31,10 +31,5 @@ pub fn Calendar.next_workday(self, earliest: Day) -> Day? {
 
 // Lists the workdays of a span, in order.
 pub fn Calendar.workdays(self, span: Span) -> List<Day> {
-  var workdays = List<Day>()
-  for day in span.first..=span.last {
-    if @is_workday(day) { workdays.push(day) }
-  }
-
-  workdays
+  span.days().filter(day => @is_workday(day))
 }
