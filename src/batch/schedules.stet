@@ -1,0 +1,81 @@
+// A schedule is a set of jobs whose needs can all be met.
+import graph
+import ./days { Day }
+import ./jobs { Job }
+
+// A position in a schedule's `jobs`.
+pub type JobId = Size
+
+// Jobs come after the jobs that they need. Every job's first run begins at `start`.
+pub type Schedule {
+  pub readonly start: Day,
+  pub readonly jobs: List<Job> = [],
+  pub readonly suppliers: List<List<JobId>> = [],  // For each job, the ones that its `needs` name.
+} where suppliers.size == jobs.size
+  claim every id, ids in @suppliers {
+    every supplier in ids { supplier < id }
+  }
+  claim every id, job in @jobs {
+    every name in job.needs {
+      any supplier in @suppliers[id] { @jobs[supplier].name == name }
+    }
+  }
+  claim every id, job in @jobs {
+    every supplier in @suppliers[id] { job.needs.has(@jobs[supplier].name) }
+  }
+
+pub type ScheduleError =
+  | duplicate_job(Text)
+  | unknown_supplier(job: Text, supplier: Text)
+  | circular_needs(List<Text>)
+
+pub ScheduleError is Shown {
+  fn text(self) -> Text {
+    match self {
+      :duplicate_job(name) => "there are two jobs named {name}"
+      :unknown_supplier(job, supplier) => "{job} needs {supplier}, but there's no such job"
+      :circular_needs(names) => "the needs go in a circle: {(names + [names[0]]).join(" needs ")}"
+    }
+  }
+}
+
+// The jobs may be given in any order.
+pub fn Schedule.new(start: Day, listed: [Job]) -> Schedule {
+  var schedule = Schedule { start }
+  for position in dependency_order(listed) { schedule.add(listed[position]) }
+  schedule
+}
+
+// Returns the jobs' positions, each after those of the jobs that it needs.
+fn dependency_order(listed: [Job]) -> List<u32> {
+  var positions = Map<Text, Int>()
+  for position, job in listed {
+    if positions.has(job.name) { fail ScheduleError.duplicate_job(job.name) }
+    positions[job.name] = position
+  }
+
+  needs = listed.map(job => job.needs.map(name => {
+    positions.get(name) else fail ScheduleError.unknown_supplier(job.name, name)
+  }))
+
+  graph.Graph.of_lists(needs).reverse_toposort() catch cycle {
+    fail ScheduleError.circular_needs(cycle.nodes.map(position => listed[position].name))
+  }
+}
+
+fn Schedule.add(edit self, take job: Job) {
+  var suppliers = List<JobId>()
+  for i, name in job.needs {
+    invariant every id in suppliers { id < @jobs.size and job.needs.has(@jobs[id].name) }
+    invariant every k in 0..i {
+      any id in suppliers { @jobs[id].name == job.needs[k] }
+    }
+
+    suppliers.push_unique(@find(name) else panic("a job is added after those that it needs"))
+  }
+
+  @suppliers.push(suppliers)
+  @jobs.push(job)
+}
+
+pub fn Schedule.find(self, name: Str) -> JobId? { @jobs.find_where(job => job.name == name) }
