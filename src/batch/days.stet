@@ -16,6 +16,8 @@ pub data Span { first: Day, last: Day } where first <= last
 
 pub fn Span.has(self, day: Int) -> Bool { @first <= day <= @last }
 
+pub fn Span.overlaps(self, other: Span) -> Bool { @first <= other.last and other.first <= @last }
+
 pub fn Span.days(self) -> List<Day> { List.filled_by(@last - @first + 1, i => @first + i) }
 
 pub Span is Shown {

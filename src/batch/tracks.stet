@@ -1,0 +1,54 @@
+// Runs, and the track that holds one job's runs with no gap and no overlap.
+import ./days { Day, Span }
+import ./schedules { JobId }
+
+// `due` is when the job's rule asks for the run, and `night` is when it goes.
+pub data Run { job: JobId, dates: Span, due: Day, night: Day }
+
+// The runs that cover the dates in `first..end`.
+pub type Track { pub readonly first: Int, pub readonly end: Int, pub readonly runs: List<Run> }
+  claim @first <= @end
+  // Every date is covered exactly once.
+  claim every day in @first..@end { @runs.count(run => run.dates.has(day)) == 1 }
+  claim every run in @runs { @first <= run.dates.first and run.dates.last < @end }
+  // Earlier dates never go on a later night.
+  claim every k, later in @runs {
+    every i in 0..k {
+      @runs[i].dates.last < later.dates.first and @runs[i].night <= later.night
+    }
+  }
+
+pub fn Track.new(first: Int) -> Track { Track { first, end: first, runs: [] } }
+
+pub fn Track.push(edit self, run: Run) {
+  proved require run.dates.first == @end
+  proved require if @runs.last() is some(previous) { previous.night <= run.night }
+
+  @runs.push(run)
+  @end = run.dates.last + 1
+}
+
+// Returns the runs that cover any of these dates.
+pub fn Track.covering(self, dates: Span) -> [Run] {
+  claim every run in result { @runs.has(run) and run.dates.overlaps(dates) }
+  claim every run in @runs {
+    if run.dates.overlaps(dates) { result.has(run) }
+  }
+
+  from = @runs.partition_point(run => run.dates.last < dates.first)
+  to = @runs.partition_point(run => run.dates.first <= dates.last)
+  @runs[from..to]
+}
+
+// Returns the first night, from `earliest` on, by which the track has covered its dates up to
+// `day`.
+pub fn Track.ready_night(self, day: Day, earliest: Day) -> Day {
+  proved require day < @end
+  claim earliest <= result
+  claim every run in @runs {
+    if run.dates.first <= day { run.night <= result }
+  }
+
+  begun = @runs.partition_point(run => run.dates.first <= day)
+  if begun == 0 { earliest } else { max(earliest, @runs[begun - 1].night) }
+}
