@@ -1,0 +1,141 @@
+// Gives each run its night: the first workday on which it's due and its suppliers have run.
+import ./days { Day, Span }
+import ./jobs { Job, Portion }
+import ./schedules { JobId, Schedule }
+import ./tracks { Run, Track }
+
+pub data NoWorkdayLeft { job: Text }
+
+pub NoWorkdayLeft is Shown {
+  fn text(self) -> Text {
+    "{@job} has a run to make, but no workday left before the year 10000"
+  }
+}
+
+// The rules that a run has to keep by itself.
+pub spec fn suits(run: Run, job: Job) -> Bool {
+  job.calendar.is_workday(run.night)
+    and run.dates.last <= run.due <= run.night
+    and (not job.respects_month_ends or days.is_same_month(run.dates.first, run.dates.last))
+}
+
+// The supplier has covered all of the run's dates, and none of them on a later night.
+pub spec fn is_supplied(run: Run, supplier: Track) -> Bool {
+  run.dates.last < supplier.end and every other in supplier.runs {
+    if other.dates.first <= run.dates.last { other.night <= run.night }
+  }
+}
+
+// Every run on the track of job `id` keeps the rules.
+pub spec fn is_sound(schedule: Schedule, all: [Track], id: Int) -> Bool {
+  every run in all[id].runs {
+    run.job == id
+      and suits(run, schedule.jobs[id])
+      and every supplier in schedule.suppliers[id] { is_supplied(run, all[supplier]) }
+  }
+}
+
+// Returns each job's runs, from its date in `firsts` on. None goes before the first of `nights`. It
+// has each run that's due by the last of them, unless that run needs one that isn't.
+pub fn place_all(schedule: Schedule, firsts: [Int], nights: Span) -> List<Track> {
+  require firsts.size == schedule.jobs.size
+  claim if succeeds { result.size == firsts.size }
+  claim if succeeds {
+    every id, track in result { track.first == firsts[id] and is_sound(schedule, result, id) }
+  }
+
+  var placed = List<Track>()
+  for id, job in schedule.jobs {
+    invariant placed.size == id
+    invariant every done, track in placed {
+      track.first == firsts[done] and is_sound(schedule, placed, done)
+    }
+
+    first = firsts[id]
+    if first > nights.last {
+      placed.push(Track(first))
+      continue
+    }
+
+    due_nights = job.rule.due_nights(job.calendar, Span { first, last: nights.last })
+    placed.push(place(schedule, id, first, job.portions(first, due_nights), placed, nights.first))
+  }
+
+  placed
+}
+
+// Places one job's portions in order. It only stops at one whose suppliers haven't got that far.
+fn place(
+  schedule: Schedule,
+  id: JobId,
+  first: Day,
+  portions: [Portion],
+  placed: [Track],
+  first_night: Day,
+) -> Track {
+  require id == placed.size and id < schedule.jobs.size
+  proved require every i, portion in portions {
+    portion.dates.first == jobs.end_of(portions[..i], first)
+  }
+
+  proved require every portion in portions {
+    portion.dates.last <= portion.due
+      and (not schedule.jobs[id].respects_month_ends
+        or days.is_same_month(portion.dates.first, portion.dates.last))
+  }
+
+  claim if succeeds { result.first == first }
+  claim if succeeds {
+    every run in result.runs {
+      run.job == id
+        and suits(run, schedule.jobs[id])
+        and every supplier in schedule.suppliers[id] { is_supplied(run, placed[supplier]) }
+    }
+  }
+
+  job = schedule.jobs[id]
+  var track = Track(first), earliest = first_night
+  for i, portion in portions {
+    invariant track.first == first and track.end == jobs.end_of(portions[..i], first)
+    invariant every run in track.runs {
+      run.job == id
+        and run.night <= earliest
+        and suits(run, job)
+        and every supplier in schedule.suppliers[id] { is_supplied(run, placed[supplier]) }
+    }
+
+    ready = ready_night(
+      placed,
+      schedule.suppliers[id],
+      portion.dates.last,
+      max(earliest, portion.due),
+    ) else break
+    night = job.calendar.next_workday(ready) else fail NoWorkdayLeft { job: job.name }
+    track.push(Run { job: id, dates: portion.dates, due: portion.due, night })
+    earliest = night
+  }
+
+  track
+}
+
+// Returns the first night from `earliest` on by which every supplier has covered `day`, or none if
+// one of them doesn't reach it.
+fn ready_night(placed: [Track], suppliers: [JobId], day: Day, earliest: Day) -> Day? {
+  proved require every supplier in suppliers { supplier < placed.size }
+  claim (result is none) == suppliers.any(supplier => placed[supplier].end <= day)
+  claim if result is some(night) {
+    earliest <= night and every supplier in suppliers {
+      every run in placed[supplier].runs {
+        if run.dates.first <= day { run.night <= night }
+      }
+    }
+  }
+
+  var night = earliest
+  for supplier in suppliers {
+    if placed[supplier].end <= day { return none }
+    night = placed[supplier].ready_night(day, night)
+  }
+
+  night
+}
