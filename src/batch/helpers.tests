@@ -1,6 +1,8 @@
 import time
 import ./calendars { Calendar }
 import ./days { Day, Span }
+import ./jobs { Job }
+import ./schedules { Schedule }
 
 pub fn day(text: Str) -> Day {
   date = time.Date.parse(text) else panic("a test's dates are valid")
@@ -15,4 +17,20 @@ pub fn banking() -> Calendar {
     weekdays: [:mon, :tue, :wed, :thu, :fri],
     holidays: Set.of([day("2027-01-01"), day("2027-01-18")]),
   }
+}
+
+// The spec's insurer, from 2027 on, with a daily job that needs the premiums too.
+pub fn insurer() -> Schedule {
+  Schedule(day("2027-01-01"), [
+    Job { name: "premiums", rule: :every_workday, calendar: banking(), respects_month_ends: true },
+    Job { name: "claims", rule: :daily },
+    Job { name: "reserves", rule: :daily, needs: ["premiums", "claims"] },
+    Job {
+      name: "close",
+      rule: :workday(3),
+      calendar: banking(),
+      cutoff: :previous_month,
+      needs: ["premiums"],
+    },
+  ])
 }

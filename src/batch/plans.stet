@@ -1,0 +1,99 @@
+// A plan says which runs go on some nights, in what order, and what each waits for.
+import ./days { Span }
+import ./placing
+import ./schedules { Schedule }
+import ./tracks { Run, Track }
+
+// There's a track for each job. It may reach outside `nights`, since runs wait for earlier ones.
+pub type Plan {
+  pub readonly schedule: Schedule,
+  pub readonly nights: Span,
+  pub readonly tracks: List<Track>,
+} where tracks.size == schedule.jobs.size
+  claim every id in 0..@tracks.size { placing.is_sound(@schedule, @tracks, id) }
+
+// Plans these nights, given that all those before them went as planned.
+pub fn Plan.new(take schedule: Schedule, nights: Span) -> Plan {
+  claim if succeeds {
+    every track in result.tracks { track.first == result.schedule.start }
+  }
+
+  firsts = List.filled(schedule.jobs.size, Int(schedule.start))
+  history = Span { first: min(schedule.start, nights.first), last: nights.last }
+  Plan { tracks: placing.place_all(schedule, firsts, history), schedule, nights }
+}
+
+pub spec fn Plan.has(self, run: Run) -> Bool {
+  run.job < @tracks.size and @tracks[run.job].runs.has(run)
+}
+
+// `run` needs a date that `other` produces.
+pub spec fn Plan.needs(self, run: Run, other: Run) -> Bool {
+  run.job < @tracks.size
+    and @schedule.suppliers[run.job].has(other.job)
+    and other.dates.overlaps(run.dates)
+}
+
+// Lists the runs of the plan's nights, in an order in which they can go one after another.
+pub fn Plan.runs(self) -> List<Run> {
+  // It has the runs of those nights, and no others.
+  claim every run in result { @has(run) and @nights.has(run.night) }
+  claim every track in @tracks {
+    every run in track.runs {
+      if @nights.has(run.night) { result.has(run) }
+    }
+  }
+
+  claim every k, later in result {
+    every i in 0..k {
+      result[i].night <= later.night
+        // No run is listed before one that supplies its dates.
+        and not @needs(result[i], later)
+        // A job's dates are listed in order, and none twice.
+        and (result[i].job != later.job or result[i].dates.last < later.dates.first)
+    }
+  }
+
+  var runs = List<Run>()
+  for id, track in @tracks {
+    invariant every run in runs { run.job < id and @has(run) and @nights.has(run.night) }
+    invariant every k, later in runs {
+      every i in 0..k {
+        runs[i].job != later.job or runs[i].dates.last < later.dates.first
+      }
+    }
+
+    runs.extend(track.runs.filter(run => @nights.has(run.night)))
+  }
+
+  runs.sort_by(run => (run.night, run.job, run.dates.first))
+  runs
+}
+
+// Lists the runs that produce the dates of one of the plan's runs, whatever night they go on.
+pub fn Plan.waits_for(self, run: Run) -> List<Run> {
+  require run.job < @tracks.size
+  claim every link in result { @has(link) and @needs(run, link) }
+  claim if @has(run) {
+    every link in result { link.night <= run.night }
+  }
+
+  // Each date comes from each supplier, unless that had covered it before its track began.
+  claim if @has(run) {
+    every supplier in @schedule.suppliers[run.job] {
+      every day in max(run.dates.first, @tracks[supplier].first)..run.dates.last + 1 {
+        any link in result { link.job == supplier and link.dates.has(day) }
+      }
+    }
+  }
+
+  var links = List<Run>()
+  for supplier in @schedule.suppliers[run.job] {
+    links.extend(@tracks[supplier].covering(run.dates))
+  }
+
+  links
+}
+
+// Returns the run's job and dates, as in `premiums 2027-01-09..2027-01-11`.
+pub fn Plan.label(self, run: Run) -> Text { "{@schedule.jobs[run.job].name} {run.dates}" }
