@@ -1,0 +1,174 @@
+// Compares plans with a slow model that lives through each night in turn. The model works on
+// calendar dates, and shares only the data types with the library.
+import time { Date }
+import ./calendars { Calendar, Weekday, Weekdays }
+import ./days { Span }
+import ./jobs { Cutoff, Job }
+import ./plans { Plan }
+import ./rules { Rule }
+import ./schedules { Schedule }
+import ./tracks { Run }
+
+// A number of days from the start. It reaches across a year's end and a leap day.
+type Offset = Int where 0 <= it <= 120
+
+fn date_at(offset: Int) -> Date { plus(Date { year: 2027, month: 11, day: 20 }, offset) }
+
+fn plus(date: Date, count: Int) -> Date { date.plus_days(count) else panic("it's near 2027") }
+
+// A job to generate. A closure is a run of holidays, which may take in a whole month.
+data Sketch {
+  rule: Rule,
+  weekdays: Weekdays,
+  closures: Few<Closure>,
+  cutoff: Cutoff,
+  respects_month_ends: Bool,
+  needs: Few<u8>,
+}
+
+data Closure { from: Offset, length: Length }
+type Length = Int where 1 <= it <= 45
+type Few<T> = List<T> where it.size <= 3
+type Sketches = List<Sketch> where 2 <= it.size <= 5
+
+fn jobs_of(sketches: [Sketch]) -> List<Job> {
+  List.filled_by(sketches.size, i => {
+    sketch = sketches[i]
+    holidays = sketch.closures.flat_map(closure => {
+      List.filled_by(closure.length, k => date_at(closure.from + k).day_number())
+    })
+
+    Job {
+      name: "job{i}",
+      rule: sketch.rule,
+      calendar: Calendar { weekdays: sketch.weekdays, holidays: Set.of(holidays) },
+      cutoff: sketch.cutoff,
+      respects_month_ends: sketch.respects_month_ends,
+      needs: if i == 0 { [] } else { sketch.needs.map(need => "job{Int(need) % i}") },
+    }
+  })
+}
+
+fn falls_on(date: Date, weekdays: [Weekday]) -> Bool {
+  weekdays.any(weekday => Int(weekday) + 1 == date.weekday())
+}
+
+fn is_open(job: Job, date: Date) -> Bool {
+  falls_on(date, job.calendar.weekdays) and not job.calendar.holidays.has(date.day_number())
+}
+
+fn is_due(job: Job, date: Date) -> Bool {
+  is_month_end = plus(date, 1).day == 1
+  earlier = date.with_day(1).through(plus(date, -1)).count(other => is_open(job, other))
+  later = plus(date, 1).through(date.with_day(31)).count(other => is_open(job, other))
+  is_last_chance = is_month_end and earlier == 0 and not is_open(job, date)
+  match job.rule {
+    :daily => true
+    :every_workday => is_open(job, date)
+    :weekly(weekdays) => falls_on(date, weekdays)
+    :day_of_month(n) => date.day == n or (is_month_end and date.day < n)
+    :workday(n) => is_last_chance
+      or (is_open(job, date) and (earlier + 1 == n or (earlier + 1 < n and later == 0)))
+    :workday_from_end(n) => is_last_chance
+      or (is_open(job, date) and (later + 1 == n or (later + 1 < n and earlier == 0)))
+  }
+}
+
+fn is_in_reach(job: Job, date: Date, night: Date) -> Bool {
+  match job.cutoff {
+    :same_day => date <= night
+    :previous_day => date < night
+    :previous_month => date.year_month() < night.year_month()
+  }
+}
+
+data Work { job: Text, dates: List<Date>, due: Date }
+data Made { work: Work, night: Date }
+
+type Model {
+  jobs: List<Job>,
+  assigned: Set<(Text, Date)> = Set(),
+  covered: Set<(Text, Date)> = Set(),
+  waiting: List<Work> = [],
+  made: List<Made> = [],
+}
+
+// Each job that's due tonight takes the dates that it hasn't taken yet.
+fn Model.fall_due(edit self, night: Date) {
+  for job in @jobs {
+    if not is_due(job, night) { continue }
+    dates = date_at(0).through(night).filter(date => {
+      is_in_reach(job, date, night) and not @assigned.has((job.name, date))
+    })
+
+    for date in dates { @assigned.add((job.name, date)) }
+    for group in dates.chunks_by(date => if job.respects_month_ends { date.month } else { 1 }) {
+      @waiting.push(Work { job: job.name, dates: copy group, due: night })
+    }
+  }
+}
+
+// Makes every waiting run that can go tonight.
+fn Model.work(edit self, night: Date) {
+  for job in @jobs {
+    if not is_open(job, night) { continue }
+    while @waiting.find_where(work => work.job == job.name) is some(at) {
+      if not @waiting[at].dates.all(date => job.needs.all(need => @covered.has((need, date)))) {
+        break
+      }
+
+      work = @waiting.remove(at)
+      for date in work.dates { @covered.add((job.name, date)) }
+      @made.push(Made { work, night })
+    }
+  }
+}
+
+fn Made.text(self) -> Text {
+  dates = @work.dates
+  "{@work.job} {dates[0]} {dates[dates.size - 1]} due {@work.due} on {@night}"
+}
+
+// Describes the runs from this night on, with their links to any of `linkable`.
+fn Model.describe(self, first_night: Date, linkable: [Made]) -> List<(Text, Set<Text>)> {
+  @made.filter(made => made.night >= first_night).map(made => {
+    links = linkable.filter(other => {
+      @jobs.any(job => job.name == made.work.job and job.needs.has(other.work.job))
+        and other.work.dates.any(date => made.work.dates.has(date))
+    })
+
+    (made.text(), Set.of(links.map(link => link.text())))
+  })
+}
+
+fn describe(plan: Plan) -> List<(Text, Set<Text>)> {
+  plan.runs().map(run => {
+    (run_text(plan, run), Set.of(plan.waits_for(run).map(link => run_text(plan, link))))
+  })
+}
+
+fn run_text(plan: Plan, run: Run) -> Text {
+  [first, last, due, night] = [run.dates.first, run.dates.last, run.due, run.night].map(day => {
+    Date.from_day_number(day)
+  }) else panic("there are four")
+
+  "{plan.schedule.jobs[run.job].name} {first} {last} due {due} on {night}"
+}
+
+test "a plan has the model's runs, nights, order and links" (
+  sketches: Sketches,
+  a: Offset,
+  b: Offset,
+) {
+  listed = jobs_of(sketches)
+  (first, last) = (date_at(min(a, b)), date_at(max(a, b)))
+  var model = Model { jobs: listed }
+  for night in date_at(0).through(last) {
+    model.fall_due(night)
+    model.work(night)
+  }
+
+  nights = Span { first: first.day_number(), last: last.day_number() }
+  plan = Plan(Schedule(date_at(0).day_number(), listed), nights)
+  expect describe(plan) == model.describe(first, model.made)
+}
