@@ -1,0 +1,24 @@
+start 2027-01-01
+date changes at 06:00 America/New_York
+
+calendar banking
+  workdays mon tue wed thu fri
+  holidays 2027-01-01 2027-01-18  # repeat this line for more
+
+job premiums
+  follows banking
+  runs every workday
+  respects month ends
+
+job claims
+  runs daily
+
+job reserves
+  runs daily
+  needs premiums claims
+
+job close
+  follows banking
+  runs on workday 3
+  covers through previous month
+  needs premiums

@@ -1,0 +1,86 @@
+import ./helpers { day, insurer }
+
+const example: [u8] = embed "../../examples/insurer.schedule"
+const top = "start 2027-01-01\ndate changes at 06:00 UTC\n"
+
+fn job(lines: Str) -> Job {
+  parse("{top}job a\nfollows c\n{lines}\ncalendar c\nworkdays mon").schedule.jobs[0]
+}
+
+fn refusal(text: Str) -> Text {
+  _ = parse(text) catch e { return "{e}" }
+  "accepted"
+}
+
+test "the example reads as the insurer's schedule, also as Windows would save it" {
+  text = example.utf8_lossy()
+  file = parse(each(text, "\u{feff}" + text.replace("\n", "\r\n").replace("  ", "\t")))
+  expect file.schedule.start == day("2027-01-01")
+  expect file.schedule.jobs == insurer().jobs
+  expect file.clock.changes_at.hour == 6 and file.clock.zone.name() == "America/New_York"
+}
+
+test "each rule and cutoff is read" {
+  expect job("runs every sat sun").rule == :weekly([:sat, :sun])
+  expect job("runs on day 31").rule == :day_of_month(31)
+  expect job("runs on workday 2 from end").rule == :workday_from_end(2)
+  expect job("runs daily\ncovers through same day").cutoff == :same_day
+  expect job("runs daily\ncovers through previous day").cutoff == :previous_day
+}
+
+test "holidays and needs add up over lines" {
+  listed = parse(
+    "{top}calendar c\nworkdays mon\nholidays 2027-01-04\nholidays 2027-01-11\n"
+      + "job z\nruns daily\nfollows c\nneeds x\nneeds y\njob x\nruns daily\njob y\nruns daily"
+  ).schedule.jobs
+
+  expect listed[2].calendar.holidays == Set.of([day("2027-01-04"), day("2027-01-11")])
+  expect listed[2].needs == ["x", "y"]
+}
+
+test "a mistake at the top is refused" {
+  expect refusal("") == "the file needs a line `start DATE` at its top"
+  expect refusal("start 2027-01-01")
+    == "the file needs a line `date changes at HH:MM ZONE` at its top"
+  expect refusal("\n# c\nstart 2027-02-29") == "line 3: 2027-02-29 isn't a date, as in 2027-01-31"
+  expect refusal("date changes at 24:00 UTC") == "line 1: 24:00 isn't a time, as in 06:00"
+  expect refusal("date changes at 06:00 Mars")
+    == "line 1: Mars isn't a time zone, as in Europe/Paris"
+  expect refusal("{top}start 2027-01-02") == "line 3: `start` was already given"
+  expect refusal("runs daily").starts_with("line 1: expected `start DATE`")
+}
+
+test "a mistake in a calendar is refused" {
+  expect refusal("{top}calendar c") == "line 3: this calendar needs a `workdays` line"
+  expect refusal("{top}calendar c\nworkdays") == "line 4: expected at least one weekday"
+  expect refusal("{top}calendar c\nworkdays monday").starts_with("line 4: monday isn't one of")
+  expect refusal("{top}calendar c\nruns daily").starts_with("line 4: in a calendar, expected")
+  expect refusal("{top}calendar c\nworkdays mon\ncalendar c")
+    == "line 5: there are two calendars named c"
+}
+
+test "a mistake in a job is refused" {
+  expect refusal("{top}job a b") == "line 3: a job needs a name of one word"
+  expect refusal("{top}job a") == "line 3: this job needs a `runs` line"
+  expect refusal("{top}job a\nruns daily\nruns daily") == "line 5: `runs` was already given"
+  expect refusal("{top}job a\nruns often").starts_with("line 4: after `runs`, expected")
+  expect refusal("{top}job a\ncovers all").starts_with("line 4: expected `covers through`")
+  expect refusal("{top}job a\nrespects month").starts_with("line 4: in a job, expected")
+  expect refusal("{top}job a\nfollows c") == "line 4: there's no calendar named c"
+  expect refusal("{top}job a\nruns daily\nneeds b") == "a needs b, but there's no such job"
+  nth = each("0", "32", "-1", "99999999999999999999")
+  expect refusal("{top}job a\nruns on day {nth}") == "line 4: {nth} isn't a number from 1 to 31"
+}
+
+test "a job can't count workdays without a calendar" {
+  expect refusal(
+    "{top}job a\nruns {each("every workday", "on workday 3", "on workday 1 from end")}"
+  ) == "line 3: this job counts workdays, so it needs a line `follows CALENDAR`"
+}
+
+test "a damaged file is read or refused, without a panic" (position: u16, new_byte: u8?) {
+  var damaged = copy example
+  at = Int(position) % damaged.size
+  if new_byte is some(byte) { damaged[at] = byte } else { damaged.truncate(at) }
+  _ = refusal(damaged.utf8_lossy())
+}
