@@ -1,0 +1,68 @@
+// These tests run the real main on a simulated machine.
+import server/scenarios { CommandResult, run_command, write_file }
+
+const insurer: [u8] = embed "../examples/insurer.schedule"
+
+fn with_tool(scene: fn()) {
+  scenarios.run(main, autostart: false, () => {
+    write_file("insurer", insurer)
+    scene()
+  })
+}
+
+fn prints(lines: Str) -> CommandResult { CommandResult { stdout: "{lines}\n" } }
+
+fn refuses(exit_code: u8, message: Str) -> CommandResult {
+  CommandResult { exit_code, stderr: "nightly: {message}\n" }
+}
+
+test "a plan shows each run's night, dates and links" with scenarios {
+  with_tool(() => {
+    expect run_command("plan insurer --from 2027-01-31 --through 2027-02-01") == prints("""
+      2027-01-31 claims 2027-01-31
+      2027-02-01 premiums 2027-01-30..2027-01-31
+      2027-02-01 premiums 2027-02-01
+      2027-02-01 claims 2027-02-01
+      2027-02-01 reserves 2027-01-30 (due 2027-01-30)
+        after premiums 2027-01-30..2027-01-31 on 2027-02-01
+        after claims 2027-01-30 on 2027-01-30
+      2027-02-01 reserves 2027-01-31 (due 2027-01-31)
+        after premiums 2027-01-30..2027-01-31 on 2027-02-01
+        after claims 2027-01-31 on 2027-01-31
+      2027-02-01 reserves 2027-02-01
+        after premiums 2027-02-01 on 2027-02-01
+        after claims 2027-02-01 on 2027-02-01
+      """)
+  })
+}
+
+test "tonight lasts until the business date changes" with scenarios {
+  with_tool(() => {
+    expect run_command("tonight insurer --at 2027-01-10T05:59:00-05:00")
+      == prints("2027-01-09 claims 2027-01-09")
+
+    expect run_command("tonight insurer --at 2027-01-10T11:00:00Z")
+      == prints("2027-01-10 claims 2027-01-10")
+  })
+}
+
+test "without --at, tonight goes by the clock" with scenarios {
+  with_tool(() => {
+    write_file("daily", "start 1970-01-01\ndate changes at 00:00 UTC\njob a\nruns daily")
+    today = time.date(Clock.now())
+    expect run_command("tonight daily") == prints("{today} a {today}")
+  })
+}
+
+test "a bad schedule exits with 1, and a bad command line or file with 2" with scenarios {
+  with_tool(() => {
+    write_file("bad", "start soon")
+    expect run_command("tonight bad") == refuses(1, "line 1: soon isn't a date, as in 2027-01-31")
+    expect run_command("tonight insurer --at 0000-01-01T00:00:00Z")
+      == refuses(1, "the business date is outside the years 0 to 9999")
+
+    expect run_command("tonight x") == refuses(2, "\"x\": no such file or folder")
+    backward = run_command("plan insurer --from 2027-01-02 --through 2027-01-01")
+    expect backward.exit_code == 2 and backward.stderr.contains("--from is after --through")
+  })
+}
