@@ -2,8 +2,9 @@
 // calendar dates, and shares only the data types with the library.
 import time { Date }
 import ./calendars { Calendar, Weekday, Weekdays }
-import ./days { Span }
+import ./days { Day, Span }
 import ./jobs { Cutoff, Job }
+import ./outages { Outage }
 import ./plans { Plan }
 import ./rules { Rule }
 import ./schedules { Schedule }
@@ -171,4 +172,50 @@ test "a plan has the model's runs, nights, order and links" (
   nights = Span { first: first.day_number(), last: last.day_number() }
   plan = Plan(Schedule(date_at(0).day_number(), listed), nights)
   expect describe(plan) == model.describe(first, model.made)
+}
+
+// Takes back the runs after the first `count`, as if the machine had stopped there.
+fn Model.undo_after(edit self, count: Size) {
+  while @made.size > count and @made.pop() is some(made) {
+    for date in made.work.dates { _ = @covered.swap_remove((made.work.job, date)) }
+    @waiting.insert(0, made.work)
+  }
+}
+
+test "a catch-up, and the ordinary plans after it, make just the runs that the model does" (
+  sketches: Sketches,
+  a: Offset,
+  b: Offset,
+  made_before_stopping: u8,
+) {
+  listed = jobs_of(sketches)
+  (since, tonight) = (date_at(min(a, b)), date_at(max(a, b)))
+  var model = Model { jobs: listed }
+  for night in date_at(0).through(since) {
+    model.fall_due(night)
+    model.work(night)
+  }
+
+  // The outage strikes partway through its first night.
+  model.undo_after(model.made.count(made => made.night < since) + Int(made_before_stopping) % 4)
+  var done = Map<Text, Day>()
+  for made in model.made.filter(made => made.night == since) {
+    done[made.work.job] = made.work.dates[made.work.dates.size - 1].day_number()
+  }
+
+  schedule = Schedule(date_at(0).day_number(), listed)
+  outage = Outage { since: since.day_number(), tonight: tonight.day_number(), done }
+  plan = outages.catch_up(schedule, outage)
+  after = Plan(schedule, Span { first: plan.nights.last + 1, last: plan.nights.last + 40 })
+
+  model.made.clear()
+  for night in since.through(Date.from_day_number(after.nights.last)) {
+    if night > since { model.fall_due(night) }
+    if night >= tonight { model.work(night) }
+  }
+
+  expected = model.describe(tonight, model.made)
+  catching_up = model.made.count(made => made.night.day_number() <= plan.nights.last)
+  expect describe(plan) == expected[..catching_up]
+  expect describe(after).map(run => run.0) == expected[catching_up..].map(run => run.0)
 }

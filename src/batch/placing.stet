@@ -44,6 +44,12 @@ pub fn place_all(schedule: Schedule, firsts: [Int], nights: Span) -> List<Track>
     every id, track in result { track.first == firsts[id] and is_sound(schedule, result, id) }
   }
 
+  claim if succeeds {
+    every track in result {
+      every run in track.runs { nights.first <= run.night }
+    }
+  }
+
   var placed = List<Track>()
   for id, job in schedule.jobs {
     invariant placed.size == id
@@ -88,6 +94,7 @@ fn place(
   claim if succeeds {
     every run in result.runs {
       run.job == id
+        and first_night <= run.night
         and suits(run, schedule.jobs[id])
         and every supplier in schedule.suppliers[id] { is_supplied(run, placed[supplier]) }
     }
@@ -99,7 +106,7 @@ fn place(
     invariant track.first == first and track.end == jobs.end_of(portions[..i], first)
     invariant every run in track.runs {
       run.job == id
-        and run.night <= earliest
+        and first_night <= run.night <= earliest
         and suits(run, job)
         and every supplier in schedule.suppliers[id] { is_supplied(run, placed[supplier]) }
     }

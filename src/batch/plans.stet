@@ -15,12 +15,37 @@ pub type Plan {
 // Plans these nights, given that all those before them went as planned.
 pub fn Plan.new(take schedule: Schedule, nights: Span) -> Plan {
   claim if succeeds {
+    identical(result.schedule, old schedule) and result.nights == nights
+  }
+
+  claim if succeeds {
     every track in result.tracks { track.first == result.schedule.start }
   }
 
   firsts = List.filled(schedule.jobs.size, Int(schedule.start))
   history = Span { first: min(schedule.start, nights.first), last: nights.last }
   Plan { tracks: placing.place_all(schedule, firsts, history), schedule, nights }
+}
+
+// Plans these nights, given that each job has covered just the dates before its one in `firsts`.
+internal fn Plan.resume(take schedule: Schedule, firsts: [Int], nights: Span) -> Plan {
+  require firsts.size == schedule.jobs.size
+  claim if succeeds {
+    identical(result.schedule, old schedule) and result.nights == nights
+  }
+
+  claim if succeeds {
+    every id, track in result.tracks { track.first == firsts[id] }
+  }
+
+  // No run that's still to be made is put on a night that has passed.
+  claim if succeeds {
+    every track in result.tracks {
+      every run in track.runs { nights.first <= run.night }
+    }
+  }
+
+  Plan { tracks: placing.place_all(schedule, firsts, nights), schedule, nights }
 }
 
 pub spec fn Plan.has(self, run: Run) -> Bool {

@@ -52,3 +52,14 @@ pub fn Track.ready_night(self, day: Day, earliest: Day) -> Day {
   begun = @runs.partition_point(run => run.dates.first <= day)
   if begun == 0 { earliest } else { max(earliest, @runs[begun - 1].night) }
 }
+
+// Returns the first date that the runs before this night leave uncovered.
+pub fn Track.end_before(self, night: Int) -> Int {
+  claim @first <= result <= @end
+  claim every run in @runs {
+    if run.night < night { run.dates.last < result } else { result <= run.dates.first }
+  }
+
+  made = @runs.partition_point(run => run.night < night)
+  if made == 0 { @first } else { @runs[made - 1].dates.last + 1 }
+}

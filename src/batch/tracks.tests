@@ -26,3 +26,8 @@ test "a date is ready on the night of the run that covers it" {
 }
 
 test "a date from before the track needs no wait" { expect track().ready_night(9, 9) == 9 }
+
+test "a night's own runs don't count as made before it" {
+  expect [10, 11, 13, 14, 17, 18].map(night => track().end_before(night))
+    == [10, 11, 11, 14, 14, 15]
+}

@@ -1,0 +1,76 @@
+import ./helpers { banking, day, insurer, span }
+import ./jobs { Job }
+
+fn outage(since: Str, tonight: Str, done: [(Str, Str)] = []) -> Outage {
+  Outage {
+    since: day(since),
+    tonight: day(tonight),
+    done: Map.of(done, ((job, date)) => ("{job}", day(date))),
+  }
+}
+
+fn listing(plan: Plan) -> List<Text> {
+  plan.runs().map(run => "{plan.label(run)} on {days.date_of(run.night)}")
+}
+
+test "missed runs keep their dates, and go with tonight's" {
+  expect listing(catch_up(insurer(), outage("2027-02-03", "2027-02-04"))) == [
+    "premiums 2027-02-03 on 2027-02-04",
+    "premiums 2027-02-04 on 2027-02-04",
+    "claims 2027-02-03 on 2027-02-04",
+    "claims 2027-02-04 on 2027-02-04",
+    "reserves 2027-02-03 on 2027-02-04",
+    "reserves 2027-02-04 on 2027-02-04",
+    "close 2027-01-01..2027-01-31 on 2027-02-04",
+  ]
+}
+
+// Saturday's ordinary plan has the report for Friday, whose premiums now wait for Monday.
+test "the catch-up goes on until ordinary plans are safe again" {
+  schedule = Schedule(day("2027-01-01"), [
+    Job { name: "premiums", rule: :every_workday, calendar: banking() },
+    Job { name: "report", rule: :daily, cutoff: :previous_day, needs: ["premiums"] },
+  ])
+
+  plan = catch_up(schedule, outage("2027-01-08", "2027-01-09"))
+  expect plan.nights == span("2027-01-09", "2027-01-11")
+  expect listing(plan) == [
+    "report 2027-01-07 on 2027-01-09",
+    "premiums 2027-01-08 on 2027-01-11",
+    "premiums 2027-01-09..2027-01-11 on 2027-01-11",
+    "report 2027-01-08 on 2027-01-11",
+    "report 2027-01-09 on 2027-01-11",
+    "report 2027-01-10 on 2027-01-11",
+  ]
+}
+
+test "a job that stopped partway through a run goes on from there" {
+  plan = catch_up(insurer(), outage("2027-01-11", "2027-01-11", [("premiums", "2027-01-09")]))
+  expect listing(plan)[0] == "premiums 2027-01-10..2027-01-11 on 2027-01-11"
+  expect listing(plan)[2] == "reserves 2027-01-09 on 2027-01-11"
+  expect plan.waits_for(plan.runs()[2]).is_empty()
+}
+
+test "an outage may begin before the schedule, and a job may have done nothing" {
+  plan = catch_up(insurer(), outage("2026-12-01", "2027-01-01", [("claims", "2026-12-31")]))
+  expect listing(plan) == ["claims 2027-01-01 on 2027-01-01"]
+}
+
+test "a job that's ahead of its plan when time ends" {
+  job = Job { name: "a", rule: :daily, cutoff: :previous_day }
+  done = outage("9999-12-31", "9999-12-31", [("a", "9999-12-31")])
+  expect catch_up(Schedule(day("9999-12-01"), [job]), done).runs().is_empty()
+}
+
+test "progress that can't have happened is refused" {
+  expect catch_up(insurer(), outage("2027-01-13", "2027-01-12")) fails :not_begun
+  expect with_done("x", "2027-01-11") fails :unknown_job("x")
+  expect with_done("close", "2026-12-30") fails :done_before_start("close")
+  expect with_done("claims", "2027-01-14") fails :done_in_future("claims")
+  expect with_done("reserves", "2027-01-12") fails :ahead_of_supplier("reserves", "premiums", _)
+  expect with_done("claims", "2027-01-10") fails :ahead_of_supplier("reserves", "claims", _)
+}
+
+fn with_done(job: Str, date: Str) -> Plan {
+  catch_up(insurer(), outage("2027-01-12", "2027-01-13", [(job, date)]))
+}
