@@ -5,14 +5,16 @@ import system
 import time { Date }
 import ./batch/clocks { BusinessClock }
 import ./batch/days { Day, Span, date_of }
+import ./batch/outages { Outage }
 import ./batch/plans { Plan }
 import ./batch/schedule_files { ScheduleFile }
 
 // Lists nightly batch runs in order, with the dates that each covers and the runs that it waits
 // for.
 type Command =
-  | plan(schedule: cli.File, Period)  // list the runs of some nights
-  | tonight(schedule: cli.File, Now)  // list the runs of the current business date
+  | plan(schedule: cli.File, Period)        // list the runs of some nights
+  | tonight(schedule: cli.File, Now)        // list the runs of the current business date
+  | catch_up(schedule: cli.File, Downtime)  // list the runs from now until an outage is made up
 
 data Period {
   from: Date,     // the first night
@@ -23,9 +25,19 @@ data Now {
   at: Moment?,  // the time to use in place of the clock's, as in 2027-02-02T01:30:00-05:00
 }
 
+data Downtime {
+  since: Date,               // the first night that didn't go as planned
+  done: List<(Text, Date)>,  // the last date that a job covered, if it got further or less far
+  at: Moment?,               // the time to use in place of the clock's
+} where Set.of(done.map(entry => entry.0)).size == done.size, "--done names a job twice"
+
 Command is cli.Cli
 Period is cli.Cli { from as "--from DATE", through as "--through DATE" }
 Now is cli.Cli { at as "--at TIME" }
+
+Downtime is cli.Cli {
+  since as "--since DATE", done as "--done JOB=DATE", at as "--at TIME"
+}
 
 data NoBusinessDate {}
 
@@ -43,6 +55,14 @@ fn make_plan(command: Command) -> Plan {
       loaded = load(file)
       tonight = business_date(loaded.clock, now.at)
       Plan(loaded.schedule, Span { first: tonight, last: tonight })
+    }
+    :catch_up(file, downtime) => {
+      loaded = load(file)
+      outages.catch_up(loaded.schedule, Outage {
+        since: downtime.since.day_number(),
+        tonight: business_date(loaded.clock, downtime.at),
+        done: Map.of(downtime.done, ((job, date)) => (job, date.day_number())),
+      })
     }
   }
 }
@@ -76,5 +96,9 @@ fn main() -> u8 {
   }
 
   print_plan(plan) catch e { return report(3, "the output is incomplete: {e}") }
+  if command is :catch_up(_, _) {
+    return report(0, "back on plan after the night of {date_of(plan.nights.last)}")
+  }
+
   0
 }

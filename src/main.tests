@@ -66,3 +66,36 @@ test "a bad schedule exits with 1, and a bad command line or file with 2" with s
     expect backward.exit_code == 2 and backward.stderr.contains("--from is after --through")
   })
 }
+
+test "a catch-up lists what's left, and says when it's over" with scenarios {
+  with_tool(() => {
+    result = run_command(
+      "catch-up insurer --since 2027-01-08 --done claims=2027-01-08 --at 2027-01-09T20:00:00-05:00"
+    )
+
+    expect result.exit_code == 0
+    expect result.stderr == "nightly: back on plan after the night of 2027-01-11\n"
+    expect result.stdout.lines().filter(line => not line.starts_with(" ")) == [
+      "2027-01-09 claims 2027-01-09",
+      "2027-01-10 claims 2027-01-10",
+      "2027-01-11 premiums 2027-01-08 (due 2027-01-08)",
+      "2027-01-11 premiums 2027-01-09..2027-01-11",
+      "2027-01-11 claims 2027-01-11",
+      "2027-01-11 reserves 2027-01-08 (due 2027-01-08)",
+      "2027-01-11 reserves 2027-01-09 (due 2027-01-09)",
+      "2027-01-11 reserves 2027-01-10 (due 2027-01-10)",
+      "2027-01-11 reserves 2027-01-11",
+    ]
+  })
+}
+
+test "a catch-up refuses progress that can't be right" with scenarios {
+  with_tool(() => {
+    command = "catch-up insurer --since 2027-01-08 --at 2027-01-09T20:00:00-05:00"
+    expect run_command("{command} --done reserves=2027-01-08")
+      == refuses(1, "reserves can't have covered 2027-01-08, since premiums hasn't")
+
+    twice = run_command("{command} --done claims=2027-01-08 --done claims=2027-01-07")
+    expect twice.exit_code == 2 and twice.stderr.contains("--done names a job twice")
+  })
+}
