@@ -24,3 +24,21 @@
 5. No run is held longer than its suppliers and its calendar make it.
 6. Catching up after an outage repeats no date and skips none, and keeps the rules above.
 7. The business date never goes backward, even when the clocks do.
+
+## Other rules that a user would notice
+- A run that's due on a closed day goes on the next workday, never the one before, and keeps its
+  dates. So a `daily` job on a banking calendar makes three runs on Monday.
+- A monthly rule is due once in every month. If the month has too few days or workdays, it takes the
+  nearest that there is, and if it has no workdays at all, its last day.
+- A due night with no new dates to cover has no run.
+- A job's runs go in the order of their dates. Within a night, jobs go in the file's order, except
+  that suppliers are moved ahead of the jobs that need them.
+- A held run isn't listed until the night on which it goes.
+- A rule that counts workdays is refused in a file unless the job follows a calendar.
+- A calendar has just the holidays that are listed, so a year with none listed has none.
+- If the clocks skip the hour of the change, the business date changes as they jump. If they repeat
+  it, it changes the first time. The command's time zones are those built into it.
+- A catch-up is refused if it begins after tonight, or if a job is said to have covered a date after
+  tonight or one that its supplier hasn't. A job that has done nothing is done to the eve of the start.
+- A catch-up doesn't link a run to runs that were made before it.
+- Dates run from the year 0 to 9999. A plan fails if a due run has no workday left in that time.
