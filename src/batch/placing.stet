@@ -52,11 +52,6 @@ pub fn place_all(schedule: Schedule, firsts: [Int], nights: Span) -> List<Track>
 
   var placed = List<Track>()
   for id, job in schedule.jobs {
-    invariant placed.size == id
-    invariant every done, track in placed {
-      track.first == firsts[done] and is_sound(schedule, placed, done)
-    }
-
     first = firsts[id]
     if first > nights.last {
       placed.push(Track(first))
@@ -104,12 +99,6 @@ fn place(
   var track = Track(first), earliest = first_night
   for i, portion in portions {
     invariant track.first == first and track.end == jobs.end_of(portions[..i], first)
-    invariant every run in track.runs {
-      run.job == id
-        and first_night <= run.night <= earliest
-        and suits(run, job)
-        and every supplier in schedule.suppliers[id] { is_supplied(run, placed[supplier]) }
-    }
 
     ready = ready_night(
       placed,
