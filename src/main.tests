@@ -89,6 +89,18 @@ test "a catch-up lists what's left, and says when it's over" with scenarios {
   })
 }
 
+test "a catch-up isn't over while a job is ahead of its plan" with scenarios {
+  with_tool(() => {
+    result = run_command(
+      "catch-up insurer --since 2027-01-12 --done close=2027-01-05 --at 2027-01-13T20:00:00-05:00"
+    )
+
+    expect result.stderr == "nightly: back on plan after the night of 2027-02-03\n"
+    expect result.stdout.lines().filter(line => line.contains(" close "))
+      == ["2027-02-03 close 2027-01-06..2027-01-31"]
+  })
+}
+
 test "a catch-up refuses progress that can't be right" with scenarios {
   with_tool(() => {
     command = "catch-up insurer --since 2027-01-08 --at 2027-01-09T20:00:00-05:00"

@@ -51,6 +51,21 @@ test "a job that stopped partway through a run goes on from there" {
   expect plan.waits_for(plan.runs()[2]).is_empty()
 }
 
+// February 3's ordinary plan closes all of January, so the catch-up has to take in that night.
+test "a job that's ahead of its plan doesn't cover those dates again" {
+  plan = with_done("close", "2027-01-05")
+  expect plan.nights == span("2027-01-13", "2027-02-03")
+  expect listing(plan).filter(line => line.starts_with("close"))
+    == ["close 2027-01-06..2027-01-31 on 2027-02-03"]
+}
+
+test "a job that's behind its plan goes back for the dates that it lacks" {
+  plan = catch_up(insurer(), outage("2027-02-06", "2027-02-06", [("close", "2027-01-20")]))
+  expect plan.nights == span("2027-02-06", "2027-02-08")
+  expect listing(plan).filter(line => line.starts_with("close"))
+    == ["close 2027-01-21..2027-01-31 on 2027-02-08"]
+}
+
 test "an outage may begin before the schedule, and a job may have done nothing" {
   plan = catch_up(insurer(), outage("2026-12-01", "2027-01-01", [("claims", "2026-12-31")]))
   expect listing(plan) == ["claims 2027-01-01 on 2027-01-01"]
