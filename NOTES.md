@@ -32,7 +32,7 @@
   nearest that there is, and if it has no workdays at all, its last day.
 - A due night with no new dates to cover has no run.
 - A job's runs go in the order of their dates. Within a night, jobs go in the file's order, except
-  that suppliers are moved ahead of the jobs that need them.
+  that suppliers are moved ahead of the first job that needs them, in the order of its `needs`.
 - A held run isn't listed until the night on which it goes.
 - A rule that counts workdays is refused in a file unless the job follows a calendar.
 - A calendar has just the holidays that are listed, so a year with none listed has none.

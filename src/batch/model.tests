@@ -17,8 +17,10 @@ fn date_at(offset: Int) -> Date { plus(Date { year: 2027, month: 11, day: 20 }, 
 
 fn plus(date: Date, count: Int) -> Date { date.plus_days(count) else panic("it's near 2027") }
 
-// A job to generate. A closure is a run of holidays, which may take in a whole month.
+// A job to generate. A closure is a run of holidays, which may take in a whole month. Jobs are
+// listed by their `place`, so one may come before its suppliers.
 data Sketch {
+  place: u8,
   rule: Rule,
   weekdays: Weekdays,
   closures: Few<Closure>,
@@ -33,7 +35,8 @@ type Few<T> = List<T> where it.size <= 3
 type Sketches = List<Sketch> where 2 <= it.size <= 5
 
 fn jobs_of(sketches: [Sketch]) -> List<Job> {
-  List.filled_by(sketches.size, i => {
+  positions = List.filled_by(sketches.size, i => i).sorted_by(i => sketches[i].place)
+  positions.map(i => {
     sketch = sketches[i]
     holidays = sketch.closures.flat_map(closure => {
       List.filled_by(closure.length, k => date_at(closure.from + k).day_number())
@@ -48,6 +51,20 @@ fn jobs_of(sketches: [Sketch]) -> List<Job> {
       needs: if i == 0 { [] } else { sketch.needs.map(need => "job{Int(need) % i}") },
     }
   })
+}
+
+// Keeps the listed order, except that each job pulls its suppliers ahead of it.
+fn in_running_order(listed: [Job]) -> List<Job> {
+  var ordered = List<Job>()
+  for job in listed { pull_ahead(edit ordered, listed, job.name) }
+  ordered
+}
+
+fn pull_ahead(edit ordered: List<Job>, listed: [Job], name: Str) {
+  if ordered.any(job => job.name == name) { return }
+  job = listed.first_where(other => other.name == name) else panic("drawn needs name drawn jobs")
+  for need in job.needs { pull_ahead(edit ordered, listed, need) }
+  ordered.push(job)
 }
 
 fn falls_on(date: Date, weekdays: [Weekday]) -> Bool {
@@ -163,7 +180,7 @@ test "a plan has the model's runs, nights, order and links" (
 ) {
   listed = jobs_of(sketches)
   (first, last) = (date_at(min(a, b)), date_at(max(a, b)))
-  var model = Model { jobs: listed }
+  var model = Model { jobs: in_running_order(listed) }
   for night in date_at(0).through(last) {
     model.fall_due(night)
     model.work(night)
@@ -190,7 +207,7 @@ test "a catch-up, and the ordinary plans after it, make just the runs that the m
 ) {
   listed = jobs_of(sketches)
   (since, tonight) = (date_at(min(a, b)), date_at(max(a, b)))
-  var model = Model { jobs: listed }
+  var model = Model { jobs: in_running_order(listed) }
   for night in date_at(0).through(since) {
     model.fall_due(night)
     model.work(night)

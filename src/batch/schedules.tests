@@ -7,6 +7,11 @@ test "jobs are put after what they need, and otherwise keep their order" {
   expect schedule.find("close") == 2 and schedule.find("c") is none
 }
 
+test "suppliers that are moved ahead go in the order in which they're needed" {
+  schedule = Schedule(0, [job("close", ["b", "a"]), job("a", []), job("b", [])])
+  expect schedule.jobs.map(each_job => each_job.name) == ["b", "a", "close"]
+}
+
 test "a need that's given twice counts once" {
   expect Schedule(0, [job("a", []), job("b", ["a", "a"])]).suppliers[1] == [0]
 }
