@@ -142,6 +142,17 @@ fn Model.work(edit self, night: Date) {
   }
 }
 
+// Returns the model once every night up to `last` has gone as planned.
+fn lived_through(listed: [Job], last: Date) -> Model {
+  var model = Model { jobs: in_running_order(listed) }
+  for night in date_at(0).through(last) {
+    model.fall_due(night)
+    model.work(night)
+  }
+
+  model
+}
+
 fn Made.text(self) -> Text {
   dates = @work.dates
   "{@work.job} {dates[0]} {dates[dates.size - 1]} due {@work.due} on {@night}"
@@ -180,12 +191,7 @@ test "a plan has the model's runs, nights, order and links" (
 ) {
   listed = jobs_of(sketches)
   (first, last) = (date_at(min(a, b)), date_at(max(a, b)))
-  var model = Model { jobs: in_running_order(listed) }
-  for night in date_at(0).through(last) {
-    model.fall_due(night)
-    model.work(night)
-  }
-
+  model = lived_through(listed, last)
   nights = Span { first: first.day_number(), last: last.day_number() }
   plan = Plan(Schedule(date_at(0).day_number(), listed), nights)
   expect describe(plan) == model.describe(first, model.made)
@@ -207,11 +213,7 @@ test "a catch-up, and the ordinary plans after it, make just the runs that the m
 ) {
   listed = jobs_of(sketches)
   (since, tonight) = (date_at(min(a, b)), date_at(max(a, b)))
-  var model = Model { jobs: in_running_order(listed) }
-  for night in date_at(0).through(since) {
-    model.fall_due(night)
-    model.work(night)
-  }
+  var model = lived_through(listed, since)
 
   // The outage strikes partway through its first night.
   model.undo_after(model.made.count(made => made.night < since) + Int(made_before_stopping) % 4)
@@ -220,19 +222,78 @@ test "a catch-up, and the ordinary plans after it, make just the runs that the m
     done[made.work.job] = made.work.dates[made.work.dates.size - 1].day_number()
   }
 
-  schedule = Schedule(date_at(0).day_number(), listed)
   outage = Outage { since: since.day_number(), tonight: tonight.day_number(), done }
+  expect_catch_up(listed, outage, model)
+}
+
+// Checks the catch-up and the 40 nights after it. `stopped` is the model as the outage left it,
+// with the runs of its first night already due.
+fn expect_catch_up(listed: [Job], outage: Outage, stopped: Model) {
+  (since, tonight) = (Date.from_day_number(outage.since), Date.from_day_number(outage.tonight))
+  schedule = Schedule(date_at(0).day_number(), listed)
   plan = outages.catch_up(schedule, outage)
   after = Plan(schedule, Span { first: plan.nights.last + 1, last: plan.nights.last + 40 })
 
-  model.made.clear()
+  var model = Model { ..stopped, made: [] }, undisturbed = lived_through(listed, plus(since, -1))
   for night in since.through(Date.from_day_number(after.nights.last)) {
+    undisturbed.fall_due(night)
+    undisturbed.work(night)
     if night > since { model.fall_due(night) }
-    if night >= tonight { model.work(night) }
+    if night < tonight { continue }
+    model.work(night)
+
+    // It's over on the first night that leaves no trace of the outage.
+    expect (model.covered == undisturbed.covered) == (night.day_number() >= plan.nights.last)
   }
 
   expected = model.describe(tonight, model.made)
   catching_up = model.made.count(made => made.night.day_number() <= plan.nights.last)
   expect describe(plan) == expected[..catching_up]
   expect describe(after).map(run => run.0) == expected[catching_up..].map(run => run.0)
+}
+
+// How many dates a job is ahead of its plan, or behind it. It may well be in the middle of a run.
+type Drift = Int where -45 <= it <= 45
+
+// Returns the last date that the job has covered, or the eve of the start.
+fn Model.reached(self, job: Str) -> Date { date_at(@covered.count(entry => entry.0 == job) - 1) }
+
+// Has a job cover just the dates up to `last`. What's left of a run keeps its due night.
+fn Model.move_to(edit self, job: Str, last: Date) {
+  runs = @made.map(made => made.work) + @waiting
+  @made.retain(made => made.work.job != job)
+  @waiting.retain(work => work.job != job)
+  for work in runs {
+    dates = work.dates.filter(date => date > last)
+    if work.job == job and not dates.is_empty() { @waiting.push(Work { ..work, dates }) }
+  }
+
+  @covered.retain(entry => entry.0 != job)
+  for date in date_at(0).through(last) {
+    @covered.add((job, date))
+    @assigned.add((job, date))
+  }
+}
+
+test "a catch-up makes the model's runs when jobs are behind, ahead or partway through a run" (
+  sketches: Sketches,
+  a: Offset,
+  b: Offset,
+  drifts: [Drift; 5],
+) {
+  listed = jobs_of(sketches)
+  (since, tonight) = (date_at(min(a, b)), date_at(max(a, b)))
+  var model = lived_through(listed, plus(since, -1)), done = Map<Text, Day>()
+  model.fall_due(since)
+  for i, job in in_running_order(listed) {
+    planned = model.reached(job.name)
+    var last = max(date_at(-1), min(plus(planned, drifts[i]), tonight))
+    for need in job.needs { last = min(last, model.reached(need)) }
+    if last == planned { continue }
+    model.move_to(job.name, last)
+    done[job.name] = last.day_number()
+  }
+
+  outage = Outage { since: since.day_number(), tonight: tonight.day_number(), done }
+  expect_catch_up(listed, outage, model)
 }
