@@ -12,6 +12,10 @@ pub type Schedule {
   pub readonly jobs: List<Job> = [],
   pub readonly suppliers: List<List<JobId>> = [],  // For each job, the ones that its `needs` name.
 } where suppliers.size == jobs.size
+  // A name means just one job.
+  claim every id, job in @jobs {
+    every other in 0..id { @jobs[other].name != job.name }
+  }
   claim every id, ids in @suppliers {
     every supplier in ids { supplier < id }
   }
@@ -41,13 +45,53 @@ pub ScheduleError is Shown {
 
 // The jobs may be given in any order.
 pub fn Schedule.new(start: Day, listed: [Job]) -> Schedule {
+  // It has every job that it was given, unchanged, and no others.
+  claim if succeeds { result.start == start and result.jobs.size == listed.size }
+  claim if succeeds {
+    every job in listed {
+      any kept in result.jobs { identical(kept, job) }
+    }
+  }
+
+  claim if succeeds {
+    every kept in result.jobs {
+      any job in listed { identical(kept, job) }
+    }
+  }
+
   var schedule = Schedule { start }
-  for position in dependency_order(listed) { schedule.add(listed[position]) }
+  order = dependency_order(listed)
+
+  // There's room for each position only once, so no job is added twice.
+  proof pigeonhole(range_list(0, listed.size), position => position, order.map(found => Int(found)))
+  prove every k in 0..order.size {
+    every i in 0..k { order[i] != order[k] }
+  }
+
+  for done, position in order {
+    invariant schedule.start == start and schedule.jobs.size == done
+    invariant every id in 0..done { identical(schedule.jobs[id], listed[order[id]]) }
+
+    schedule.add(listed[position])
+  }
+
   schedule
 }
 
 // Returns the jobs' positions, each after those of the jobs that it needs.
 fn dependency_order(listed: [Job]) -> List<u32> {
+  claim if succeeds {
+    result.size == listed.size and every position in result { position < listed.size }
+  }
+
+  claim if succeeds {
+    every position in 0..listed.size {
+      any found in result { found == position }
+    }
+  }
+
+  claim if succeeds { listed.all_distinct(job => job.name) }
+
   var positions = Map<Text, Int>()
   for position, job in listed {
     if positions.has(job.name) { fail ScheduleError.duplicate_job(job.name) }
@@ -64,6 +108,9 @@ fn dependency_order(listed: [Job]) -> List<u32> {
 }
 
 fn Schedule.add(edit self, take job: Job) {
+  proved require @find(job.name) is none
+  claim @start == old @start and identical(@jobs, old @jobs + [old job])
+
   var suppliers = List<JobId>()
   for i, name in job.needs {
     invariant every id in suppliers { id < @jobs.size and job.needs.has(@jobs[id].name) }
