@@ -3,7 +3,16 @@ import ./days { Day, Span }
 
 pub type Weekday = mon | tue | wed | thu | fri | sat | sun
 
-pub fn weekday_of(day: Day) -> Weekday { Weekday.all[days.date_of(day).weekday() - 1] }
+pub fn weekday_of(day: Day) -> Weekday {
+  claim falls_on(day, result)
+
+  Weekday.all[days.date_of(day).weekday() - 1]
+}
+
+// Day 0, which is January 1, 1970, was a Thursday.
+pub spec fn falls_on(day: Int, weekday: Weekday) -> Bool {
+  Int(weekday) == (day + Int(Weekday.thu)).floor_mod(7)
+}
 
 pub type Weekdays = List<Weekday> where it.size > 0
 
@@ -13,7 +22,20 @@ pub data Calendar {
   holidays: Set<Day> = Set(),
 }
 
+pub spec fn Calendar.is_open(self, day: Int) -> Bool {
+  opaque
+  @weekdays.any(weekday => falls_on(day, weekday))
+    and not (Day.of(day) is some(date) and @holidays.has(date))
+}
+
+// The number of workdays in `first..end`.
+pub spec fn Calendar.open_days(self, first: Int, end: Int) -> Int {
+  range_list(first, end).count(day => @is_open(day))
+}
+
 pub fn Calendar.is_workday(self, day: Day) -> Bool {
+  claim result == @is_open(day)
+
   @weekdays.has(weekday_of(day)) and not @holidays.has(day)
 }
 
@@ -29,7 +51,44 @@ pub fn Calendar.next_workday(self, earliest: Day) -> Day? {
   none
 }
 
+// `found` is the workdays in `first..end`, in order.
+pub spec fn Calendar.are_workdays(self, found: [Day], first: Int, end: Int) -> Bool {
+  found.size == @open_days(first, end)
+    and (every i, day in found {
+      first <= day < end and @is_open(day) and @open_days(first, day) == i
+    })
+    and (every k, later in found {
+      every i in 0..k { found[i] < later }
+    })
+    and every day in first..end {
+      if @is_open(day) {
+        any kept in found { kept == day }
+      }
+    }
+}
+
 // Lists the workdays of a span, in order.
 pub fn Calendar.workdays(self, span: Span) -> List<Day> {
+  claim @are_workdays(result, span.first, span.last + 1)
+
+  proof filters_workdays(self, span.days(), span.first)
   span.days().filter(day => @is_workday(day))
+}
+
+proof fn filters_workdays(calendar: Calendar, dates: [Day], first: Int) {
+  require every i, day in dates { day == first + i }
+  claim calendar.are_workdays(
+    dates.filter(day => calendar.is_workday(day)),
+    first,
+    first + dates.size,
+  )
+
+  if dates.last() is some(last) {
+    filters_workdays(calendar, dates[..dates.size - 1], first)
+    before = dates[..dates.size - 1].filter(day => calendar.is_workday(day))
+    prove dates.filter(day => calendar.is_workday(day))
+      == if calendar.is_open(last) { before + [last] } else { before }
+    prove calendar.open_days(first, last + 1)
+      == calendar.open_days(first, last) + Int(calendar.is_open(last))
+  }
 }

@@ -7,18 +7,57 @@ pub type Day = time.DayNumber
 // December 31, 9999.
 pub const last_day = 2_932_896
 
-pub fn date_of(day: Day) -> time.Date { time.Date.from_day_number(day) }
+pub fn date_of(day: Day) -> time.Date {
+  claim result.day_number() == day
 
-pub fn is_same_month(a: Day, b: Day) -> Bool { date_of(a).year_month() == date_of(b).year_month() }
+  proof time.date_round_trip_from_day(day)
+  time.Date.from_day_number(day)
+}
+
+pub fn is_same_month(a: Day, b: Day) -> Bool {
+  claim result == (month_start(a) == month_start(b))
+
+  date_of(a).year_month() == date_of(b).year_month()
+}
+
+// The first date of the month that `day` is in.
+pub spec fn month_start(day: Int) -> Int { day - time.date_of_epoch_day(day).day + 1 }
+
+// The last date of the month that `day` is in.
+pub spec fn month_end(day: Int) -> Int {
+  date = time.date_of_epoch_day(day)
+  month_start(day) + time.days_in_month(date.year, date.month) - 1
+}
+
+// Every date is in just one month.
+pub proof fn months_tile(a: Day, b: Day) {
+  claim month_start(a) <= a <= month_end(a) <= last_day
+  claim if month_start(a) <= b <= month_end(a) {
+    month_start(b) == month_start(a) and month_end(b) == month_end(a)
+  }
+
+  time.date_round_trip_from_day(a)
+  time.date_round_trip_from_day(b)
+  time.epoch_day_is_monotonic(time.date_of_epoch_day(a), time.date_of_epoch_day(b))
+}
 
 // The dates from `first` to `last`, including both.
 pub data Span { first: Day, last: Day } where first <= last
 
 pub fn Span.has(self, day: Int) -> Bool { @first <= day <= @last }
 
-pub fn Span.overlaps(self, other: Span) -> Bool { @first <= other.last and other.first <= @last }
+pub fn Span.overlaps(self, other: Span) -> Bool {
+  claim result == any day in @first..@last + 1 { other.has(day) }
 
-pub fn Span.days(self) -> List<Day> { List.filled_by(@last - @first + 1, i => @first + i) }
+  prove if @first <= other.last and other.first <= @last { other.has(max(@first, other.first)) }
+  @first <= other.last and other.first <= @last
+}
+
+pub fn Span.days(self) -> List<Day> {
+  claim result.size == @last - @first + 1 and every i, day in result { day == @first + i }
+
+  List.filled_by(@last - @first + 1, i => @first + i)
+}
 
 pub Span is Shown {
   fn text(self) -> Text {
@@ -28,6 +67,8 @@ pub Span is Shown {
 
 // Returns the whole month that `day` is in.
 pub fn month_of(day: Day) -> Span {
+  claim result.first == month_start(day) and result.last == month_end(day)
+
   month = date_of(day).year_month()
   Span { first: month.first_day().day_number(), last: month.last_day().day_number() }
 }
