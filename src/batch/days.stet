@@ -21,10 +21,14 @@ pub fn is_same_month(a: Day, b: Day) -> Bool {
 }
 
 // The first date of the month that `day` is in.
-pub spec fn month_start(day: Int) -> Int { day - time.date_of_epoch_day(day).day + 1 }
+pub spec fn month_start(day: Int) -> Int {
+  opaque
+  day - time.date_of_epoch_day(day).day + 1
+}
 
 // The last date of the month that `day` is in.
 pub spec fn month_end(day: Int) -> Int {
+  opaque
   date = time.date_of_epoch_day(day)
   month_start(day) + time.days_in_month(date.year, date.month) - 1
 }
