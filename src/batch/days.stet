@@ -36,9 +36,8 @@ pub spec fn month_end(day: Int) -> Int {
 // Every date is in just one month.
 pub proof fn months_tile(a: Day, b: Day) {
   claim month_start(a) <= a <= month_end(a) <= last_day
-  claim if month_start(a) <= b <= month_end(a) {
-    month_start(b) == month_start(a) and month_end(b) == month_end(a)
-  }
+  claim (month_start(a) <= b <= month_end(a)) == (month_start(b) == month_start(a))
+  claim if month_start(b) == month_start(a) { month_end(b) == month_end(a) }
 
   time.date_round_trip_from_day(a)
   time.date_round_trip_from_day(b)

@@ -1,9 +1,7 @@
 import ./helpers { banking, span }
 
 fn portions(job: Job, first: Str, last: Str) -> List<Text> {
-  period = span(first, last)
-  job.portions(period.first, job.rule.due_nights(job.calendar, period))
-    .map(portion => "{portion.dates} due {days.date_of(portion.due)}")
+  job.portions(span(first, last)).map(portion => "{portion.dates} due {days.date_of(portion.due)}")
 }
 
 fn premiums() -> Job {

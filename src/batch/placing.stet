@@ -15,6 +15,7 @@ pub NoWorkdayLeft is Shown {
 // The rules that a run has to keep by itself.
 pub spec fn suits(run: Run, job: Job) -> Bool {
   job.calendar.is_workday(run.night)
+    and job.is_portion(run.dates, run.due)
     and run.dates.last <= run.due <= run.night
     and (not job.respects_month_ends or days.is_same_month(run.dates.first, run.dates.last))
 }
@@ -58,8 +59,8 @@ pub fn place_all(schedule: Schedule, firsts: [Int], nights: Span) -> List<Track>
       continue
     }
 
-    due_nights = job.rule.due_nights(job.calendar, Span { first, last: nights.last })
-    placed.push(place(schedule, id, first, job.portions(first, due_nights), placed, nights.first))
+    portions = job.portions(Span { first, last: nights.last })
+    placed.push(place(schedule, id, first, portions, placed, nights.first))
   }
 
   placed
@@ -80,7 +81,8 @@ fn place(
   }
 
   proved require every portion in portions {
-    portion.dates.last <= portion.due
+    schedule.jobs[id].is_portion(portion.dates, portion.due)
+      and portion.dates.last <= portion.due
       and (not schedule.jobs[id].respects_month_ends
         or days.is_same_month(portion.dates.first, portion.dates.last))
   }
