@@ -27,6 +27,15 @@ pub fn Cutoff.last_date(self, due: Day) -> Int {
   }
 }
 
+// A later night never reaches less far.
+pub proof fn reach_grows(cutoff: Cutoff, earlier: Day, later: Day) {
+  require earlier <= later
+  claim cutoff.reach(earlier) <= cutoff.reach(later) <= later
+
+  days.months_tile(earlier, later)
+  days.months_tile(later, earlier)
+}
+
 pub data Job {
   name: Text,
   rule: Rule,

@@ -1,6 +1,6 @@
 // Gives each run its night: the first workday on which it's due and its suppliers have run.
 import ./days { Day, Span }
-import ./jobs { Job, Portion }
+import ./jobs { Job }
 import ./schedules { JobId, Schedule }
 import ./tracks { Run, Track }
 
@@ -36,6 +36,21 @@ pub spec fn is_sound(schedule: Schedule, all: [Track], id: Int) -> Bool {
   }
 }
 
+// The track lacks no run that's due by `last_night`, unless a supplier hasn't reached its dates.
+pub spec fn is_complete(
+  job: Job,
+  track: Track,
+  suppliers: [JobId],
+  all: [Track],
+  last_night: Int,
+) -> Bool {
+  every due in track.end..last_night + 1 {
+    if job.asks_for(track.end, due) {
+      any supplier in suppliers { all[supplier].end <= job.run_end(track.end, due) }
+    }
+  }
+}
+
 // Returns each job's runs, from its date in `firsts` on. None goes before the first of `nights`. It
 // has each run that's due by the last of them, unless that run needs one that isn't.
 pub fn place_all(schedule: Schedule, firsts: [Int], nights: Span) -> List<Track> {
@@ -51,56 +66,54 @@ pub fn place_all(schedule: Schedule, firsts: [Int], nights: Span) -> List<Track>
     }
   }
 
+  claim if succeeds {
+    every id, track in result {
+      is_complete(schedule.jobs[id], track, schedule.suppliers[id], result, nights.last)
+    }
+  }
+
   var placed = List<Track>()
-  for id, job in schedule.jobs {
+  for id in 0..schedule.jobs.size {
     first = firsts[id]
     if first > nights.last {
       placed.push(Track(first))
       continue
     }
 
-    portions = job.portions(Span { first, last: nights.last })
-    placed.push(place(schedule, id, first, portions, placed, nights.first))
+    placed.push(place(schedule, id, first, placed, nights))
   }
 
   placed
 }
 
 // Places one job's portions in order. It only stops at one whose suppliers haven't got that far.
-fn place(
-  schedule: Schedule,
-  id: JobId,
-  first: Day,
-  portions: [Portion],
-  placed: [Track],
-  first_night: Day,
-) -> Track {
-  require id == placed.size and id < schedule.jobs.size
-  proved require every i, portion in portions {
-    portion.dates.first == jobs.end_of(portions[..i], first)
-  }
-
-  proved require every portion in portions {
-    schedule.jobs[id].is_portion(portion.dates, portion.due)
-      and portion.dates.last <= portion.due
-      and (not schedule.jobs[id].respects_month_ends
-        or days.is_same_month(portion.dates.first, portion.dates.last))
-  }
-
+fn place(schedule: Schedule, id: JobId, first: Day, placed: [Track], nights: Span) -> Track {
+  require id == placed.size and id < schedule.jobs.size and first <= nights.last
   claim if succeeds { result.first == first }
   claim if succeeds {
     every run in result.runs {
       run.job == id
-        and first_night <= run.night
+        and nights.first <= run.night
         and suits(run, schedule.jobs[id])
         and every supplier in schedule.suppliers[id] { is_supplied(run, placed[supplier]) }
     }
   }
 
+  claim if succeeds {
+    is_complete(schedule.jobs[id], result, schedule.suppliers[id], placed, nights.last)
+  }
+
   job = schedule.jobs[id]
-  var track = Track(first), earliest = first_night
+  portions = job.portions(Span { first, last: nights.last })
+  var track = Track(first), earliest = nights.first
   for i, portion in portions {
     invariant track.first == first and track.end == jobs.end_of(portions[..i], first)
+
+    prove every due in portion.due..nights.last + 1 {
+      portion.dates.last <= job.run_end(portion.dates.first, due)
+    } by {
+      jobs.reach_grows(job.cutoff, portion.due, due)
+    }
 
     ready = ready_night(
       placed,

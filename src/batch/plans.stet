@@ -11,6 +11,9 @@ pub type Plan {
   pub readonly tracks: List<Track>,
 } where tracks.size == schedule.jobs.size
   claim every id in 0..@tracks.size { placing.is_sound(@schedule, @tracks, id) }
+  claim every id, track in @tracks {
+    placing.is_complete(@schedule.jobs[id], track, @schedule.suppliers[id], @tracks, @nights.last)
+  }
 
 // Plans these nights, given that all those before them went as planned.
 pub fn Plan.new(take schedule: Schedule, nights: Span) -> Plan {
