@@ -22,9 +22,7 @@ pub spec fn suits(run: Run, job: Job) -> Bool {
 
 // The supplier has covered all of the run's dates, and none of them on a later night.
 pub spec fn is_supplied(run: Run, supplier: Track) -> Bool {
-  run.dates.last < supplier.end and every other in supplier.runs {
-    if other.dates.first <= run.dates.last { other.night <= run.night }
-  }
+  supplier.has_covered(run.dates.last, run.night)
 }
 
 // Every run on the track of job `id` keeps the rules.
@@ -51,6 +49,27 @@ pub spec fn is_complete(
   }
 }
 
+// Nothing stands in the way of a run whose last date is `day`.
+pub spec fn is_clear(job: Job, suppliers: [JobId], all: [Track], day: Int, night: Int) -> Bool {
+  job.calendar.is_open(night)
+    and every supplier in suppliers { all[supplier].has_covered(day, night) }
+}
+
+// No run on the track could have gone sooner, from `first_night` on.
+pub spec fn is_prompt(
+  job: Job,
+  track: Track,
+  suppliers: [JobId],
+  all: [Track],
+  first_night: Int,
+) -> Bool {
+  every run in track.runs {
+    every night in max(first_night, run.due)..run.night {
+      not is_clear(job, suppliers, all, run.dates.last, night)
+    }
+  }
+}
+
 // Returns each job's runs, from its date in `firsts` on. None goes before the first of `nights`. It
 // has each run that's due by the last of them, unless that run needs one that isn't.
 pub fn place_all(schedule: Schedule, firsts: [Int], nights: Span) -> List<Track> {
@@ -69,6 +88,12 @@ pub fn place_all(schedule: Schedule, firsts: [Int], nights: Span) -> List<Track>
   claim if succeeds {
     every id, track in result {
       is_complete(schedule.jobs[id], track, schedule.suppliers[id], result, nights.last)
+    }
+  }
+
+  claim if succeeds {
+    every id, track in result {
+      is_prompt(schedule.jobs[id], track, schedule.suppliers[id], result, nights.first)
     }
   }
 
@@ -103,11 +128,27 @@ fn place(schedule: Schedule, id: JobId, first: Day, placed: [Track], nights: Spa
     is_complete(schedule.jobs[id], result, schedule.suppliers[id], placed, nights.last)
   }
 
+  claim if succeeds {
+    is_prompt(schedule.jobs[id], result, schedule.suppliers[id], placed, nights.first)
+  }
+
   job = schedule.jobs[id]
   portions = job.portions(Span { first, last: nights.last })
   var track = Track(first), earliest = nights.first
   for i, portion in portions {
     invariant track.first == first and track.end == jobs.end_of(portions[..i], first)
+    invariant is_prompt(job, track, schedule.suppliers[id], placed, nights.first)
+    invariant track.runs.size == i
+    invariant if i == 0 {
+      earliest == nights.first
+    } else {
+      earliest == track.runs[i - 1].night and track.runs[i - 1].due == portions[i - 1].due
+    }
+
+    prove if i > 0 { portions[i - 1].due <= portion.due }
+    prove every night in max(nights.first, portion.due)..earliest {
+      not is_clear(job, schedule.suppliers[id], placed, portion.dates.last, night)
+    }
 
     prove every due in portion.due..nights.last + 1 {
       portion.dates.last <= job.run_end(portion.dates.first, due)
@@ -140,6 +181,11 @@ fn ready_night(placed: [Track], suppliers: [JobId], day: Day, earliest: Day) -> 
         if run.dates.first <= day { run.night <= night }
       }
     }
+  }
+
+  claim if result is some(night) {
+    night == earliest
+      or any supplier in suppliers { not placed[supplier].has_covered(day, night - 1) }
   }
 
   var night = earliest

@@ -14,6 +14,14 @@ pub type Plan {
   claim every id, track in @tracks {
     placing.is_complete(@schedule.jobs[id], track, @schedule.suppliers[id], @tracks, @nights.last)
   }
+  claim @is_prompt_from(@nights.first)
+
+// From this night on, no run is held longer than its suppliers and its calendar make it.
+pub spec fn Plan.is_prompt_from(self, night: Int) -> Bool {
+  every id, track in @tracks {
+    placing.is_prompt(@schedule.jobs[id], track, @schedule.suppliers[id], @tracks, night)
+  }
+}
 
 // Plans these nights, given that all those before them went as planned.
 pub fn Plan.new(take schedule: Schedule, nights: Span) -> Plan {
@@ -24,6 +32,8 @@ pub fn Plan.new(take schedule: Schedule, nights: Span) -> Plan {
   claim if succeeds {
     every track in result.tracks { track.first == result.schedule.start }
   }
+
+  claim if succeeds { result.is_prompt_from(result.schedule.start) }
 
   firsts = List.filled(schedule.jobs.size, Int(schedule.start))
   history = Span { first: min(schedule.start, nights.first), last: nights.last }

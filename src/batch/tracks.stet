@@ -28,6 +28,13 @@ pub fn Track.push(edit self, run: Run) {
   @end = run.dates.last + 1
 }
 
+// When this night is over, the track has covered every date up to `day`.
+pub spec fn Track.has_covered(self, day: Int, night: Int) -> Bool {
+  day < @end and every run in @runs {
+    if run.dates.first <= day { run.night <= night }
+  }
+}
+
 // Returns the runs that cover any of these dates.
 pub fn Track.covering(self, dates: Span) -> [Run] {
   claim every run in result { @runs.has(run) and run.dates.overlaps(dates) }
@@ -48,6 +55,8 @@ pub fn Track.ready_night(self, day: Day, earliest: Day) -> Day {
   claim every run in @runs {
     if run.dates.first <= day { run.night <= result }
   }
+
+  claim result == earliest or not @has_covered(day, result - 1)
 
   begun = @runs.partition_point(run => run.dates.first <= day)
   if begun == 0 { earliest } else { max(earliest, @runs[begun - 1].night) }
