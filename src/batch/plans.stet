@@ -23,17 +23,18 @@ pub spec fn Plan.is_prompt_from(self, night: Int) -> Bool {
   }
 }
 
+// Each job begins at the schedule's start, and no outage has held a run.
+pub spec fn Plan.is_ordinary(self) -> Bool {
+  @is_prompt_from(@schedule.start) and every track in @tracks { track.first == @schedule.start }
+}
+
 // Plans these nights, given that all those before them went as planned.
 pub fn Plan.new(take schedule: Schedule, nights: Span) -> Plan {
   claim if succeeds {
     identical(result.schedule, old schedule) and result.nights == nights
   }
 
-  claim if succeeds {
-    every track in result.tracks { track.first == result.schedule.start }
-  }
-
-  claim if succeeds { result.is_prompt_from(result.schedule.start) }
+  claim if succeeds { result.is_ordinary() }
 
   firsts = List.filled(schedule.jobs.size, Int(schedule.start))
   history = Span { first: min(schedule.start, nights.first), last: nights.last }

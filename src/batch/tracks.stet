@@ -35,6 +35,14 @@ pub spec fn Track.has_covered(self, day: Int, night: Int) -> Bool {
   }
 }
 
+// Each of the track's dates has a run.
+pub proof fn has_run(track: Track, day: Int) {
+  require track.first <= day < track.end
+  claim any run in track.runs { run.dates.has(day) }
+
+  prove track.runs.count(run => run.dates.has(day)) == 1
+}
+
 // Returns the runs that cover any of these dates.
 pub fn Track.covering(self, dates: Span) -> [Run] {
   claim every run in result { @runs.has(run) and run.dates.overlaps(dates) }
@@ -68,6 +76,8 @@ pub fn Track.end_before(self, night: Int) -> Int {
   claim every run in @runs {
     if run.night < night { run.dates.last < result } else { result <= run.dates.first }
   }
+
+  claim every day: Int { @has_covered(day, night - 1) == (day < result) }
 
   made = @runs.partition_point(run => run.night < night)
   if made == 0 { @first } else { @runs[made - 1].dates.last + 1 }
