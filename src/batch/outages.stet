@@ -1,7 +1,8 @@
 // Plans the catch-up after an outage.
 import ./days { Day, Span }
 import ./plans { Plan }
-import ./schedules { Schedule }
+import ./progress
+import ./schedules { JobId, Schedule }
 
 // Every night before `since` went as planned, and nothing has run from then until `tonight`. For a
 // job that got further than that, or not as far, `done` has the last date that it has covered.
@@ -53,6 +54,19 @@ pub fn catch_up(schedule: Schedule, outage: Outage) -> Plan {
     }
   }
 
+  // It's over on the first night that leaves each job just where any ordinary plan has it.
+  claim if succeeds {
+    every ordinary: Plan {
+      if is_usual(ordinary, schedule, result.nights.last) {
+        (result.nights.last == days.last_day
+            or progress.agree(result, ordinary, result.nights.last))
+          and every night in outage.tonight..result.nights.last {
+            not progress.agree(result, ordinary, night)
+          }
+      }
+    }
+  }
+
   planned = planned_firsts(schedule, outage.since)
   actual =
     List.filled_by(planned.size, id => first_uncovered(outage, schedule.jobs[id].name, planned[id]))
@@ -63,18 +77,70 @@ pub fn catch_up(schedule: Schedule, outage: Outage) -> Plan {
   loop {
     usual = Plan.resume(copy schedule, planned, Span { first: outage.since, last: horizon })
     resumed = Plan.resume(copy schedule, actual, Span { first: outage.tonight, last: horizon })
-    if resumed.nights.days().first_where(night => are_level(resumed, usual, night)) is some(last) {
-      return Plan.resume(schedule, actual, Span { first: outage.tonight, last })
+    if meeting_night(resumed, usual) is some(last) {
+      plan = Plan.resume(schedule, actual, Span { first: outage.tonight, last })
+      proof stands_in(plan, resumed, usual)
+      return plan
     }
 
-    if horizon == days.last_day { return resumed }
+    if horizon == days.last_day {
+      proof stands_in(resumed, resumed, usual)
+      return resumed
+    }
+
     horizon = min(horizon + (horizon - outage.tonight) + 1, days.last_day)
+  }
+}
+
+// A catch-up and the ordinary plan of the nights after it list each date once, from the first that
+// a job hadn't covered to the last that it would have covered with no outage. They list no others.
+pub proof fn repeats_and_skips_no_date(
+  schedule: Schedule,
+  outage: Outage,
+  plan: Plan,
+  after: Plan,
+  id: JobId,
+  day: Day,
+) {
+  require catch_up(schedule, outage) returns made and identical(made, plan)
+  require is_usual(after, schedule, plan.nights.last) and after.nights.first == plan.nights.last + 1
+  require id < schedule.jobs.size
+  claim progress.times_listed(plan.runs(), id, day) + progress.times_listed(after.runs(), id, day)
+    == Int(plan.tracks[id].first <= day and after.tracks[id].has_covered(day, after.nights.last))
+
+  progress.nothing_before(plan, outage.tonight - 1)
+  progress.no_date_is_repeated_or_skipped(plan, after, id, day)
+}
+
+// An ordinary plan of the schedule, which lasts until this night or longer.
+pub spec fn is_usual(plan: Plan, schedule: Schedule, night: Int) -> Bool {
+  plan.is_ordinary() and identical(plan.schedule, schedule) and night <= plan.nights.last
+}
+
+// Each job has covered just the dates before its one in `firsts` when this night begins.
+spec fn stands_at(plan: Plan, firsts: [Int], night: Int) -> Bool {
+  firsts.size == plan.tracks.size and every id, track in plan.tracks {
+    every day: Int { track.has_covered(day, night - 1) == (day < firsts[id]) }
   }
 }
 
 // Returns each job's first uncovered date, if every night before this one went as planned.
 fn planned_firsts(schedule: Schedule, night: Day) -> List<Int> {
-  Plan(schedule, Span { first: night, last: night }).tracks.map(track => track.end_before(night))
+  claim if succeeds { result.size == schedule.jobs.size }
+  claim if succeeds {
+    every ordinary: Plan {
+      if is_usual(ordinary, schedule, night) { stands_at(ordinary, result, night) }
+    }
+  }
+
+  plan = Plan(schedule, Span { first: night, last: night })
+  prove every ordinary: Plan {
+    if is_usual(ordinary, schedule, night) { progress.agree(plan, ordinary, night - 1) }
+  } by {
+    progress.ordinary_plans_agree(plan, ordinary, night - 1)
+  }
+
+  plan.tracks.map(track => track.end_before(night))
 }
 
 fn first_uncovered(outage: Outage, job: Str, planned: Int) -> Int {
@@ -98,11 +164,63 @@ fn check_possible(schedule: Schedule, outage: Outage, firsts: [Int]) {
   }
 }
 
+// Returns the first of `a`'s nights after which both plans have each job at the same date.
+fn meeting_night(a: Plan, b: Plan) -> Day? {
+  proved require identical(a.schedule, b.schedule)
+  claim if result is some(night) { a.nights.has(night) and progress.agree(a, b, night) }
+  claim every night in a.nights.first..(result else a.nights.last + 1) {
+    not progress.agree(a, b, night)
+  }
+
+  for night in a.nights.first..a.nights.last + 1 {
+    if are_level(a, b, night) { return night }
+  }
+
+  none
+}
+
 // Whether both plans have each job at the same date when this night is over.
 fn are_level(a: Plan, b: Plan, night: Day) -> Bool {
+  proved require identical(a.schedule, b.schedule)
+  claim result == progress.agree(a, b, night)
+
   for id, track in a.tracks {
-    if track.end_before(night + 1) != b.tracks[id].end_before(night + 1) { return false }
+    (end, other_end) = (track.end_before(night + 1), b.tracks[id].end_before(night + 1))
+    if end != other_end {
+      spec day = min(end, other_end)
+      prove track.has_covered(day, night) != b.tracks[id].has_covered(day, night)
+      return false
+    }
   }
 
   true
+}
+
+// The search compares `resumed` with `usual`, but the caller gets `plan` and goes on with an
+// ordinary one. That makes no difference.
+proof fn stands_in(plan: Plan, resumed: Plan, usual: Plan) {
+  require identical(plan.schedule, resumed.schedule) and identical(plan.schedule, usual.schedule)
+  require usual.nights.first <= plan.nights.first == resumed.nights.first
+  require plan.nights.last <= min(resumed.nights.last, usual.nights.last)
+  require progress.agree(plan, resumed, plan.nights.first - 1)
+  require every ordinary: Plan {
+    if is_usual(ordinary, plan.schedule, usual.nights.first) {
+      progress.agree(usual, ordinary, usual.nights.first - 1)
+    }
+  }
+
+  claim every ordinary: Plan {
+    if is_usual(ordinary, plan.schedule, plan.nights.last) {
+      every night in plan.nights.first..plan.nights.last + 1 {
+        progress.agree(plan, ordinary, night) == progress.agree(resumed, usual, night)
+      }
+    }
+  } by {
+    prove every night in plan.nights.first..plan.nights.last + 1 {
+      progress.agree(plan, ordinary, night) == progress.agree(resumed, usual, night)
+    } by {
+      progress.go_on_agreeing(plan, resumed, plan.nights.first, night)
+      progress.go_on_agreeing(usual, ordinary, usual.nights.first, night)
+    }
+  }
 }
