@@ -1,5 +1,6 @@
 // Plans the catch-up after an outage.
 import ./days { Day, Span }
+import ./placing
 import ./plans { Plan }
 import ./progress
 import ./schedules { JobId, Schedule }
@@ -47,6 +48,19 @@ pub fn catch_up(schedule: Schedule, outage: Outage) -> Plan {
     }
   }
 
+  // What can't have happened is refused, and nothing else is.
+  claim if succeeds {
+    is_possible(schedule, outage, result.tracks.map(track => track.first))
+  }
+
+  claim if placing.is_open_at_the_end(schedule) {
+    succeeds == is_possible(
+      schedule,
+      outage,
+      actual_firsts(schedule, outage, planned_firsts(schedule, outage.since)),
+    )
+  }
+
   // Nothing is put on a night that has passed.
   claim if succeeds {
     result.nights.first == outage.tonight and every track in result.tracks {
@@ -68,8 +82,7 @@ pub fn catch_up(schedule: Schedule, outage: Outage) -> Plan {
   }
 
   planned = planned_firsts(schedule, outage.since)
-  actual =
-    List.filled_by(planned.size, id => first_uncovered(outage, schedule.jobs[id].name, planned[id]))
+  actual = actual_firsts(schedule, outage, planned)
   check_possible(schedule, outage, actual)
 
   // This looks twice as far ahead each time, until it finds the night on which the two plans meet.
@@ -126,6 +139,7 @@ spec fn stands_at(plan: Plan, firsts: [Int], night: Int) -> Bool {
 
 // Returns each job's first uncovered date, if every night before this one went as planned.
 fn planned_firsts(schedule: Schedule, night: Day) -> List<Int> {
+  claim if placing.is_open_at_the_end(schedule) { succeeds }
   claim if succeeds { result.size == schedule.jobs.size }
   claim if succeeds {
     every ordinary: Plan {
@@ -143,13 +157,32 @@ fn planned_firsts(schedule: Schedule, night: Day) -> List<Int> {
   plan.tracks.map(track => track.end_before(night))
 }
 
+fn actual_firsts(schedule: Schedule, outage: Outage, planned: [Int]) -> List<Int> {
+  List.filled_by(planned.size, id => first_uncovered(outage, schedule.jobs[id].name, planned[id]))
+}
+
 fn first_uncovered(outage: Outage, job: Str, planned: Int) -> Int {
   last = outage.done.get(job) else return planned
   last + 1
 }
 
+// The outage has begun, `done` has real jobs and dates, and no job has got further than a supplier.
+pub spec fn is_possible(schedule: Schedule, outage: Outage, firsts: [Int]) -> Bool {
+  outage.since <= outage.tonight
+    and (every name, last in outage.done {
+      schedule.jobs.any(job => job.name == name) and schedule.start - 1 <= last <= outage.tonight
+    })
+    and firsts.size == schedule.jobs.size
+    and every id, suppliers in schedule.suppliers {
+      every supplier in suppliers { firsts[id] <= firsts[supplier] }
+    }
+}
+
 // Refuses what can't have happened, since a mistyped date would otherwise skip or repeat work.
 fn check_possible(schedule: Schedule, outage: Outage, firsts: [Int]) {
+  require firsts.size == schedule.jobs.size
+  claim succeeds == is_possible(schedule, outage, firsts)
+
   if outage.since > outage.tonight { fail OutageError.not_begun }
   for name, last in outage.done {
     if schedule.find(name) is none { fail OutageError.unknown_job(name) }

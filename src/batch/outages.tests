@@ -86,6 +86,13 @@ test "progress that can't have happened is refused" {
   expect with_done("claims", "2027-01-10") fails :ahead_of_supplier("reserves", "claims", _)
 }
 
+test "progress at the edge of what can have happened is accepted" {
+  expect with_done("close", "2026-12-31") succeeds
+  expect with_done("claims", "2027-01-13") succeeds
+  expect with_done("close", "2027-01-11") succeeds
+  expect with_done("close", "2027-01-12") fails :ahead_of_supplier("close", "premiums", _)
+}
+
 fn with_done(job: Str, date: Str) -> Plan {
   catch_up(insurer(), outage("2027-01-12", "2027-01-13", [(job, date)]))
 }

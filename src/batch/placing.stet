@@ -12,6 +12,11 @@ pub NoWorkdayLeft is Shown {
   }
 }
 
+// Every job may run on Friday, December 31, 9999, so no run can be left without a workday.
+pub spec fn is_open_at_the_end(schedule: Schedule) -> Bool {
+  every job in schedule.jobs { job.calendar.is_open(days.last_day) }
+}
+
 // The rules that a run has to keep by itself.
 pub spec fn suits(run: Run, job: Job) -> Bool {
   job.calendar.is_workday(run.night)
@@ -74,6 +79,7 @@ pub spec fn is_prompt(
 // has each run that's due by the last of them, unless that run needs one that isn't.
 pub fn place_all(schedule: Schedule, firsts: [Int], nights: Span) -> List<Track> {
   require firsts.size == schedule.jobs.size
+  claim if is_open_at_the_end(schedule) { succeeds }
   claim if succeeds { result.size == firsts.size }
   claim if succeeds {
     every id, track in result { track.first == firsts[id] and is_sound(schedule, result, id) }
@@ -114,6 +120,7 @@ pub fn place_all(schedule: Schedule, firsts: [Int], nights: Span) -> List<Track>
 // Places one job's portions in order. It only stops at one whose suppliers haven't got that far.
 fn place(schedule: Schedule, id: JobId, first: Day, placed: [Track], nights: Span) -> Track {
   require id == placed.size and id < schedule.jobs.size and first <= nights.last
+  claim if is_open_at_the_end(schedule) { succeeds }
   claim if succeeds { result.first == first }
   claim if succeeds {
     every run in result.runs {

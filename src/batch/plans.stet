@@ -30,6 +30,7 @@ pub spec fn Plan.is_ordinary(self) -> Bool {
 
 // Plans these nights, given that all those before them went as planned.
 pub fn Plan.new(take schedule: Schedule, nights: Span) -> Plan {
+  claim if placing.is_open_at_the_end(old schedule) { succeeds }
   claim if succeeds {
     identical(result.schedule, old schedule) and result.nights == nights
   }
@@ -44,6 +45,7 @@ pub fn Plan.new(take schedule: Schedule, nights: Span) -> Plan {
 // Plans these nights, given that each job has covered just the dates before its one in `firsts`.
 internal fn Plan.resume(take schedule: Schedule, firsts: [Int], nights: Span) -> Plan {
   require firsts.size == schedule.jobs.size
+  claim if placing.is_open_at_the_end(old schedule) { succeeds }
   claim if succeeds {
     identical(result.schedule, old schedule) and result.nights == nights
   }
