@@ -58,9 +58,54 @@ test "the business date never goes backward, and keeps up with the clock" {
   }
 }
 
+test "in every zone, a date begins as the clocks reach or jump past the hour" {
+  end = moment("2040-01-01T00:00:00Z")
+  for name in tzdata.names() {
+    place = clock(name, "00:00").zone
+    var change = moment("2000-01-01T00:00:00Z")
+    while place.next_change(change) is some(next) and next < end {
+      change = next
+
+      // This is in the skipped hour if the clocks go forward, and else in the repeated one.
+      shift = place.offset_at(change).seconds - place.offset_at(change - 1ms).seconds
+      hour = reading(place, change) - 1s * shift / 2
+      business = BusinessClock { zone: place, changes_at: time.time_of_day(hour) }
+      begins = business.beginning(time.date(hour).day_number())
+      expect begins <= change and reading(place, begins - 1ms) < hour <= reading(place, begins)
+    }
+  }
+}
+
+// What the zone's clocks show, as a time in UTC.
+fn reading(place: zone.Zone, now: Moment) -> Moment { now + 1s * place.offset_at(now).seconds }
+
+// No real zone has gone back more than a day, but a caller can make one that does.
+test "the business date doesn't go backward if the clocks go back two days" {
+  jump = moment("2027-01-07T00:00:00Z")
+  (east, west) = (
+    zone.Offset { seconds: 25 * 3600, name: "E" },
+    zone.Offset { seconds: -24 * 3600 - 1800, name: "W" },
+  )
+  business = BusinessClock {
+    ..clock("UTC", "00:00"),
+    zone: zone.Zone.from_changes(east, [(jump, west)]),
+  }
+
+  expect business.shows("2027-01-06T23:59:59Z") == "2027-01-08"
+  expect business.shows("2027-01-07T00:00:00Z") == "2027-01-08"
+}
+
 test "there's no business date outside the years 0 to 9999" {
   utc = clock("UTC", "06:00")
   expect utc.shows("0000-01-01T05:00:00Z") == "none"
   expect utc.shows("9999-12-31T23:59:59Z") == "9999-12-31"
   expect clock("Asia/Tokyo", "06:00").shows("9999-12-31T23:59:59Z") == "none"
+}
+
+// These clocks go from 22:00 to 23:00 on each December 31, when it's already January in UTC.
+test "the last date begins even if the clocks skip its hour after UTC's year 9999" {
+  rules = zone.parse_posix("WST5WDT,J365/22,J100") else panic("that's a zone's rule")
+  business = BusinessClock { ..clock("UTC", "22:00"), zone: rules }
+  expect business.shows("9999-12-31T23:59:59Z") == "9999-12-30"
+  expect business.date_at(moment("9999-12-31T23:00:00Z") + 4h) == days.last_day
 }
