@@ -19,7 +19,7 @@ fn plus(date: Date, count: Int) -> Date { date.plus_days(count) else panic("it's
 
 // A job to generate. A closure is a run of holidays, which may take in a whole month. Jobs are
 // listed by their `place`, so one may come before its suppliers.
-data Sketch {
+pub data Sketch {
   place: u8,
   rule: Rule,
   weekdays: Weekdays,
@@ -29,12 +29,12 @@ data Sketch {
   needs: Few<u8>,
 }
 
-data Closure { from: Offset, length: Length }
+pub data Closure { from: Offset, length: Length }
 type Length = Int where 1 <= it <= 45
 type Few<T> = List<T> where it.size <= 3
-type Sketches = List<Sketch> where 2 <= it.size <= 5
+pub type Sketches = List<Sketch> where 2 <= it.size <= 5
 
-fn jobs_of(sketches: [Sketch]) -> List<Job> {
+pub fn jobs_of(sketches: [Sketch]) -> List<Job> {
   positions = List.filled_by(sketches.size, i => i).sorted_by(i => sketches[i].place)
   positions.map(i => {
     sketch = sketches[i]

@@ -1,4 +1,6 @@
+import ./days
 import ./helpers { day, insurer }
+import ./model { Sketches, jobs_of }
 
 const example: [u8] = embed "../../examples/insurer.schedule"
 const top = "start 2027-01-01\ndate changes at 06:00 UTC\n"
@@ -28,6 +30,53 @@ test "each rule and cutoff is read" {
   expect job("runs daily\ncovers through previous day").cutoff == :previous_day
 }
 
+fn names_of(weekdays: [Weekday]) -> Text { weekdays.map(weekday => "{weekday.name}").join(" ") }
+
+fn job_section(listed: Job) -> Text {
+  rule = match listed.rule {
+    :daily => "daily"
+    :every_workday => "every workday"
+    :weekly(weekdays) => "every {names_of(weekdays)}"
+    :day_of_month(nth) => "on day {nth}"
+    :workday(nth) => "on workday {nth}"
+    :workday_from_end(nth) => "on workday {nth} from end"
+  }
+
+  var text = "job {listed.name}\nruns {rule}\nfollows {listed.name}\n"
+  text.add("covers through {listed.cutoff.name.replace("_", " ")}\n")
+  if listed.respects_month_ends { text.add("respects month ends\n") }
+  if not listed.needs.is_empty() { text.add("needs {listed.needs.join(" ")}\n") }
+  text
+}
+
+fn calendar_section(name: Str, calendar: Calendar) -> Text {
+  var text = "calendar {name}\nworkdays {names_of(calendar.weekdays)}\n"
+  for line in calendar.holidays.keys().chunks(3) {
+    text.add("holidays {line.map(holiday => "{days.date_of(holiday)}").join(" ")}\n")
+  }
+
+  text
+}
+
+test "any schedule reads back as it was written, with each job on its own calendar" (
+  sketches: Sketches,
+  start: Day,
+  calendars_first: Bool,
+) {
+  listed = jobs_of(sketches)
+  var sections = listed.map(job_section)
+  for each_job in listed {
+    sections.insert(
+      if calendars_first { 0 } else { sections.size },
+      calendar_section(each_job.name, each_job.calendar),
+    )
+  }
+
+  schedule =
+    parse("date changes at 06:00 UTC\nstart {days.date_of(start)}\n{sections.join("")}").schedule
+  expect schedule.start == start and schedule.jobs == Schedule(start, listed).jobs
+}
+
 test "holidays and needs add up over lines" {
   listed = parse(
     "{top}calendar c\nworkdays mon\nholidays 2027-01-04\nholidays 2027-01-11\n"
@@ -47,6 +96,7 @@ test "a mistake at the top is refused" {
   expect refusal("date changes at 06:00 Mars")
     == "line 1: Mars isn't a time zone, as in Europe/Paris"
   expect refusal("{top}start 2027-01-02") == "line 3: `start` was already given"
+  expect refusal("{top}date changes at 07:00 UTC") == "line 3: `date` was already given"
   expect refusal("runs daily").starts_with("line 1: expected `start DATE`")
 }
 
@@ -54,6 +104,8 @@ test "a mistake in a calendar is refused" {
   expect refusal("{top}calendar c") == "line 3: this calendar needs a `workdays` line"
   expect refusal("{top}calendar c\nworkdays") == "line 4: expected at least one weekday"
   expect refusal("{top}calendar c\nworkdays monday").starts_with("line 4: monday isn't one of")
+  expect refusal("{top}calendar c\nworkdays mon\nworkdays tue")
+    == "line 5: `workdays` was already given"
   expect refusal("{top}calendar c\nruns daily").starts_with("line 4: in a calendar, expected")
   expect refusal("{top}calendar c\nworkdays mon\ncalendar c")
     == "line 5: there are two calendars named c"
@@ -67,6 +119,11 @@ test "a mistake in a job is refused" {
   expect refusal("{top}job a\ncovers all").starts_with("line 4: expected `covers through`")
   expect refusal("{top}job a\nrespects month").starts_with("line 4: in a job, expected")
   expect refusal("{top}job a\nfollows c") == "line 4: there's no calendar named c"
+  expect refusal("{top}job a\nruns daily\njob a\nruns daily") == "there are two jobs named a"
+  expect refusal("{top}job a\ncovers through same day\ncovers through previous day")
+    == "line 5: `covers` was already given"
+  expect refusal("{top}calendar c\nworkdays mon\njob a\nfollows c\nfollows c")
+    == "line 7: `follows` was already given"
   expect refusal("{top}job a\nruns daily\nneeds b") == "a needs b, but there's no such job"
   nth = each("0", "32", "-1", "99999999999999999999")
   expect refusal("{top}job a\nruns on day {nth}") == "line 4: {nth} isn't a number from 1 to 31"
