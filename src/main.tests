@@ -67,6 +67,17 @@ test "a bad schedule exits with 1, and a bad command line or file with 2" with s
   })
 }
 
+test "a run that no workday is left for is refused, and not left out" with scenarios {
+  with_tool(() => {
+    write_file(
+      "last",
+      "start 9999-12-28\ndate changes at 00:00 UTC\ncalendar c\nworkdays mon\njob a\nruns daily\nfollows c",
+    )
+    expect run_command("plan last --from 9999-12-28 --through 9999-12-28")
+      == refuses(1, "a has a run to make, but no workday left before the year 10000")
+  })
+}
+
 test "a catch-up lists what's left, and says when it's over" with scenarios {
   with_tool(() => {
     result = run_command(
@@ -106,6 +117,15 @@ test "a catch-up refuses progress that can't be right" with scenarios {
     command = "catch-up insurer --since 2027-01-08 --at 2027-01-09T20:00:00-05:00"
     expect run_command("{command} --done reserves=2027-01-08")
       == refuses(1, "reserves can't have covered 2027-01-08, since premiums hasn't")
+
+    expect run_command("{command} --done claim=2027-01-08")
+      == refuses(1, "there's no job named claim")
+    expect run_command("{command} --done claims=2027-01-10")
+      == refuses(1, "claims can't have covered a date after tonight")
+    expect run_command("{command} --done close=2026-12-30")
+      == refuses(1, "close can't have stopped before the eve of the schedule's start")
+    expect run_command("catch-up insurer --since 2027-01-10 --at 2027-01-10T05:59:00-05:00")
+      == refuses(1, "the outage can't begin after tonight")
 
     twice = run_command("{command} --done claims=2027-01-08 --done claims=2027-01-07")
     expect twice.exit_code == 2 and twice.stderr.contains("--done names a job twice")
