@@ -83,12 +83,5 @@ proof fn filters_workdays(calendar: Calendar, dates: [Day], first: Int) {
     first + dates.size,
   )
 
-  if dates.last() is some(last) {
-    filters_workdays(calendar, dates[..dates.size - 1], first)
-    before = dates[..dates.size - 1].filter(day => calendar.is_workday(day))
-    prove dates.filter(day => calendar.is_workday(day))
-      == if calendar.is_open(last) { before + [last] } else { before }
-    prove calendar.open_days(first, last + 1)
-      == calendar.open_days(first, last) + Int(calendar.is_open(last))
-  }
+  if dates.last() is some(last) { filters_workdays(calendar, dates[..dates.size - 1], first) }
 }

@@ -23,13 +23,7 @@ pub fn BusinessClock.date_at(self, now: Moment) -> Day? {
   // This compares moments and not clock readings, since a clock that's set back past the hour of
   // the change would otherwise bring back the day before. It may even be set back past midnight.
   var day: Day = min(time.date(now).day_number() + max_days_ahead, days.last_day)
-  while @beginning(day) > now {
-    invariant every later: Day {
-      if day < later { now < @beginning(later) }
-    }
-
-    day = try Day.of(day - 1)
-  }
+  while @beginning(day) > now { day = try Day.of(day - 1) }
 
   // The last date has no next one whose beginning could end it.
   if day == days.last_day and now >= @beginning(day) + 24h { return none }

@@ -10,7 +10,6 @@ pub const last_day = 2_932_896
 pub fn date_of(day: Day) -> time.Date {
   claim result.day_number() == day
 
-  proof time.date_round_trip_from_day(day)
   time.Date.from_day_number(day)
 }
 
@@ -52,7 +51,6 @@ pub fn Span.has(self, day: Int) -> Bool { @first <= day <= @last }
 pub fn Span.overlaps(self, other: Span) -> Bool {
   claim result == any day in @first..@last + 1 { other.has(day) }
 
-  prove if @first <= other.last and other.first <= @last { other.has(max(@first, other.first)) }
   @first <= other.last and other.first <= @last
 }
 

@@ -32,7 +32,6 @@ pub proof fn reach_grows(cutoff: Cutoff, earlier: Day, later: Day) {
   require earlier <= later
   claim cutoff.reach(earlier) <= cutoff.reach(later) <= later
 
-  days.months_tile(earlier, later)
   days.months_tile(later, earlier)
 }
 
@@ -92,27 +91,14 @@ pub fn Job.portions(self, period: Span) -> List<Portion> {
   due_nights = @rule.due_nights(@calendar, period)
   var portions = List<Portion>(), next: Int = period.first
   for done, due in due_nights {
-    invariant period.first <= next and next == end_of(portions, period.first)
-    invariant every i, portion in portions {
-      portion.dates.first == end_of(portions[..i], period.first)
-    }
-
-    invariant every i in 0..done { @cutoff.reach(due_nights[i]) < next }
-    invariant every portion in portions { @is_portion(portion.dates, portion.due) }
-
     last = @cutoff.last_date(due)
     while next <= last {
       invariant period.first <= next and next == end_of(portions, period.first)
-      invariant every i, portion in portions {
-        portion.dates.first == end_of(portions[..i], period.first)
-      }
-
       invariant every i in 0..done { @cutoff.reach(due_nights[i]) < next }
       invariant every portion in portions { @is_portion(portion.dates, portion.due) }
 
       owed = Span { first: next, last }
       dates = if @respects_month_ends { first_month(owed) } else { owed }
-      prove @is_portion(dates, due)
       portions.push(Portion { dates, due })
       next = dates.last + 1
     }
@@ -131,7 +117,6 @@ fn first_month(span: Span) -> Span {
   var last = span.first
   while last < span.last and days.is_same_month(span.first, last + 1) { last += 1 }
   proof days.months_tile(last, span.first)
-  proof days.months_tile(span.first, last)
   proof days.months_tile(span.first, min(last + 1, span.last))
   Span { first: span.first, last }
 }

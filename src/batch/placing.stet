@@ -145,7 +145,6 @@ fn place(schedule: Schedule, id: JobId, first: Day, placed: [Track], nights: Spa
   for i, portion in portions {
     invariant track.first == first and track.end == jobs.end_of(portions[..i], first)
     invariant is_prompt(job, track, schedule.suppliers[id], placed, nights.first)
-    invariant track.runs.size == i
     invariant if i == 0 {
       earliest == nights.first
     } else {

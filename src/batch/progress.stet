@@ -32,24 +32,13 @@ pub proof fn covers_all_it_can(plan: Plan, id: Size, day: Int, night: Int) {
   job = plan.schedule.jobs[id]
   track = plan.tracks[id]
   if track.first <= day < track.end {
-    tracks.has_run(track, day)
     if track.runs.first_where(run => run.dates.has(day)) is some(run) and run.night > night {
-      prove run.dates.first == day
-      prove placing.suits(run, job)
+      // That run would be due by now and need no more dates, so it would have been held too long.
       prove every due in day..night + 1 {
         if job.asks_for(day, due) { run.due <= due and run.dates.last <= job.run_end(day, due) }
       } by {
         jobs.reach_grows(job.cutoff, run.due, due)
       }
-
-      prove run.due <= night
-      prove not placing.is_clear(
-        job,
-        plan.schedule.suppliers[id],
-        plan.tracks,
-        run.dates.last,
-        night,
-      )
     }
   }
 }
@@ -66,9 +55,6 @@ pub proof fn covers_only_what_it_can(plan: Plan, id: Size, day: Int, night: Int)
   if plan.tracks[id].runs.first_where(run => run.dates.has(day)) is some(run) {
     prove run.night == night
     prove placing.suits(run, job)
-    days.months_tile(run.dates.first, day)
-    prove job.asks_for(day, run.due) and job.run_end(day, run.due) == run.dates.last
-    prove placing.is_clear(job, plan.schedule.suppliers[id], plan.tracks, run.dates.last, night)
   }
 }
 
@@ -120,10 +106,12 @@ pub proof fn no_date_is_repeated_or_skipped(earlier: Plan, later: Plan, id: Size
     and later.tracks[id].has_covered(day, later.nights.last)
   claim times_listed(earlier.runs(), id, day) + times_listed(later.runs(), id, day) == Int(is_owed)
 
+  // Each lists the date if it's covered on one of its own nights, and those don't overlap.
   lists_once(earlier, id, day)
   lists_once(later, id, day)
 }
 
+// How many of these runs cover this date of job `id`.
 pub spec fn times_listed(runs: [Run], id: Int, day: Int) -> Int {
   runs.count(run => run.job == id and run.dates.has(day))
 }
@@ -138,13 +126,7 @@ pub proof fn lists_once(plan: Plan, id: Size, day: Int) {
   )
 
   at_most_once(plan.runs(), id, day)
-  if track.first <= day < track.end {
-    tracks.has_run(track, day)
-    if track.runs.first_where(run => run.dates.has(day)) is some(run) {
-      prove every night: Int { track.has_covered(day, night) == (run.night <= night) }
-      prove if plan.nights.has(run.night) { plan.runs().has(run) }
-    }
-  }
+  if track.first <= day < track.end { tracks.has_run(track, day) }
 }
 
 proof fn at_most_once(runs: [Run], id: Int, day: Int) {
@@ -188,6 +170,7 @@ proof fn agree_tonight(a: Plan, b: Plan, count: Size, night: Int) {
       keeps_up(a, b, id, day, night)
     }
 
+    // The same goes the other way around.
     prove every day: Int {
       if b.tracks[id].has_covered(day, night) { a.tracks[id].has_covered(day, night) }
     } by {
@@ -196,6 +179,7 @@ proof fn agree_tonight(a: Plan, b: Plan, count: Size, night: Int) {
   }
 }
 
+// Whatever one plan covers tonight, the other can too, and so it does.
 proof fn keeps_up(a: Plan, b: Plan, id: Size, day: Int, night: Int) {
   require id < a.tracks.size and agree(a, b, night - 1) and agree_on(a, b, id, night)
   require b.is_prompt_from(night) and night <= b.nights.last
@@ -204,9 +188,10 @@ proof fn keeps_up(a: Plan, b: Plan, id: Size, day: Int, night: Int) {
   claim b.tracks[id].has_covered(day, night)
 
   if not a.tracks[id].has_covered(day, night - 1) {
-    prove a.tracks[id].first <= day
     keeps_up(a, b, id, day - 1, night)
     covers_only_what_it_can(a, id, day, night)
+
+    // The job has the same rule, calendar and inputs in both plans.
     prove can_cover(b, id, day, night)
     covers_all_it_can(b, id, day, night)
   }

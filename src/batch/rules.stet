@@ -70,14 +70,11 @@ pub fn Rule.due_nights(self, calendar: Calendar, period: Span) -> List<Day> {
     invariant @are_due_nights(calendar, nights, period.first, month.first)
 
     nights.extend(@due_in_month(calendar, month).filter(night => period.has(night)))
-    prove @are_due_nights(calendar, nights, period.first, min(month.last, period.last) + 1)
     if month.last >= period.last { return nights }
     spec previous = month
     month = days.month_of(month.last + 1)
-    proof days.months_tile(previous.last + 1, month.first)
     proof days.months_tile(previous.last + 1, previous.last)
     proof days.months_tile(previous.first, previous.last)
-    prove month.first == previous.last + 1
   }
 }
 
@@ -87,7 +84,7 @@ spec fn is_month(span: Span) -> Bool {
 
 fn Rule.due_in_month(self, calendar: Calendar, month: Span) -> List<Day> {
   proved require is_month(month)
-  claim @are_due_nights(calendar, result, month.first, month.last + 1) by { cases self }
+  claim @are_due_nights(calendar, result, month.first, month.last + 1)
 
   prove every night in month.first..month.last + 1 {
     days.month_start(night) == month.first and days.month_end(night) == month.last

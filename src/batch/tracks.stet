@@ -39,8 +39,6 @@ pub spec fn Track.has_covered(self, day: Int, night: Int) -> Bool {
 pub proof fn has_run(track: Track, day: Int) {
   require track.first <= day < track.end
   claim any run in track.runs { run.dates.has(day) }
-
-  prove track.runs.count(run => run.dates.has(day)) == 1
 }
 
 // Returns the runs that cover any of these dates.
