@@ -108,6 +108,25 @@ pub fn Plan.runs(self) -> List<Run> {
   }
 
   runs.sort_by(run => (run.night, run.job, run.dates.first))
+
+  // These split up the claim about the order, which otherwise takes a long search.
+  prove every run in runs { @has(run) }
+  prove every k, later in runs {
+    every i in 0..k {
+      runs[i].night < later.night or (runs[i].night == later.night and runs[i].job <= later.job)
+    }
+  }
+
+  prove every k, later in runs {
+    every i in 0..k { not @needs(runs[i], later) }
+  }
+
+  prove every k, later in runs {
+    every i in 0..k {
+      runs[i].job != later.job or runs[i].dates.last < later.dates.first
+    }
+  }
+
   runs
 }
 
