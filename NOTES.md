@@ -38,6 +38,10 @@
 - A calendar has just the holidays that are listed, so a year with none listed has none.
 - If the clocks skip the hour of the change, the business date changes as they jump. If they repeat
   it, it changes the first time. The command's time zones are those built into it.
+- If the clocks skip a whole business date, as Samoa's did in 2011 for a change at 00:00, it's never
+  `tonight`. Its runs have to be made by a catch-up.
+- A catch-up lasts until every job is where the ordinary plan has it. So if a monthly job is ahead
+  of its plan, the catch-up goes on until that job's next run.
 - A catch-up is refused if it begins after tonight, or if a job is said to have covered a date after
   tonight or one that its supplier hasn't. A job that has done nothing is done to the eve of the start.
 - A catch-up doesn't link a run to runs that were made before it.

@@ -82,23 +82,48 @@ takes about half a second and 300 MB.
 
 ## What's proved, and what's tested
 
-These are proved of every plan, including a catch-up:
+The proofs cover the library, from a list of jobs to a plan's runs and links. They're about calls
+that return. Indexes and arithmetic that aren't proved safe are checked at run time.
+
+**Proved of every schedule**
+- It has just the jobs that it was given, unchanged. No two share a name, and each comes after the
+  jobs that it needs.
+- Which dates are workdays or in one month, and on which nights each rule is due.
+
+**Proved of every plan, including a catch-up**
 - From where a job begins to the last date that it reaches, its runs cover each date exactly once.
   A plan lists exactly the runs that fall on its nights, and none twice.
+- No job stops short, and no run is held too long. On each of the plan's nights that its calendar is
+  open, a job makes every run that's due and whose dates its suppliers have covered.
+- A run is due on the first night that its rule and cutoff ask for its first date, and has all the
+  dates up to that cutoff, or up to the month's end if the job respects month ends. Such a job never
+  covers two months in one run.
 - A run is never on an earlier night, or earlier in the list, than a run that supplies its dates.
   It's linked to a run for each date that it needs, unless that was done before a catch-up began,
   and to no other runs.
-- A job that respects month ends never covers two months in one run.
 - A run goes on a workday of its calendar, no sooner than it's due, and covers no later date.
-- An ordinary plan begins each job at the start. A catch-up begins it the day after the last date
-  that it covered, and puts nothing on a night that has passed.
 
-These are only tested, against a model that lives through each night of generated schedules:
-- Which dates are workdays or in the same month, and when a rule is due.
-- That every run is made as soon as it can be, so that no job falls behind.
-- That plans for different nights fit together, and that ordinary plans are right again once a
-  catch-up is over.
+**Proved of plans together**
+- Ordinary plans begin each job at the start, and cover each date on the same night, whichever
+  nights are asked for. So one plan followed by the next repeats no date and skips none.
+- A catch-up begins each job the day after the last date that it covered, and puts nothing on a
+  night that has passed.
+- It's over on the first night that leaves every job just where the ordinary plan has it, or else
+  when the year 9999 ends. Followed by the ordinary plan, it repeats no date and skips none, whether
+  jobs were behind, ahead or partway through a run. That trusts `--since` and `--done` to be true.
+- An outage is refused if it begins after tonight, names an unknown job, or has a job done to before
+  the eve of the start, to after tonight or past a supplier. If every job may run on Friday,
+  December 31, 9999, no other outage is refused and no plan fails. Otherwise that's only tested.
 
-Reading the file, building a schedule from its jobs, the business date (also across clock changes)
-and the command's output are tested by examples. Indexes and arithmetic that aren't proved safe are
-checked at run time.
+**Proved of the business date**
+- It's the last date that has begun, and it never goes backward, in any time zone.
+- In the years 1 to 9998, a date begins the first time that the clocks show the hour of the change.
+  When it begins if they skip that hour is only tested, in every built-in zone from 2000 to 2039.
+
+**Only tested**
+- That a sound list of jobs is accepted, and the order of a night's jobs where neither needs the
+  other. These are compared with a model that lives through each night of generated schedules and
+  outages, as are the runs, the links and the night on which a catch-up is over.
+- Reading the file, by examples and by reading back generated schedules.
+- The command's arguments, output, messages and exit codes, by examples. Scripts run the built
+  program on 1,000 jobs, on 10,000 years and with a full disk.
