@@ -16,3 +16,49 @@ reserves 2027-01-10 (waits for 1)
 reserves 2027-01-11 (waits for 1)
 END
 diff expected out
+
+# Each call in README.md's table, with each type that it takes, gives or fails with.
+cat > src/main.stet <<'END'
+import time
+import insurer/batch/calendars { Calendar }
+import insurer/batch/clocks { BusinessClock }
+import insurer/batch/days { Day, Span }
+import insurer/batch/jobs { Cutoff, Job }
+import insurer/batch/outages { Outage, OutageError }
+import insurer/batch/plans { NoWorkdayLeft, Plan }
+import insurer/batch/rules { Rule }
+import insurer/batch/schedule_files { ParseError }
+import insurer/batch/schedules { Schedule, ScheduleError }
+import insurer/batch/tracks { Run }
+
+fn main() {
+  file = schedule_files.parse(
+    "start 2027-01-01\ndate changes at 06:00 UTC\njob a\nruns daily\njob b\nruns daily\nneeds a"
+  )
+  clock: BusinessClock = file.clock
+  now = time.parse("2027-01-10T02:00:00Z") else panic("that's a timestamp")
+  tonight: Day = clock.date_at(now) else panic("that's in range")
+  plan = outages.catch_up(file.schedule, Outage { since: tonight - 1, tonight })
+  run: Run = plan.runs()[2]
+  Console.print("{plan.label(run)} after {plan.label(plan.waits_for(run)[0])}")
+
+  mondays = Calendar { weekdays: [:mon] }
+  job = Job { name: "c", rule: Rule.daily, calendar: mondays, cutoff: Cutoff.same_day }
+  end = Span { first: days.last_day, last: days.last_day }
+  _ = schedule_files.parse("start soon") catch ParseError(e) { Console.print("{e}") }
+  _ = Schedule(tonight, [job, job]) catch ScheduleError(e) { Console.print("{e}") }
+  _ = Plan(Schedule(end.first, [job]), end) catch NoWorkdayLeft(e) { Console.print("{e}") }
+  _ = outages.catch_up(file.schedule, Outage { since: tonight + 1, tonight }) catch OutageError(e) {
+    Console.print("{e}")
+  }
+}
+END
+stet run src/main.stet > out
+cat > expected <<'END'
+b 2027-01-08 after a 2027-01-08
+line 1: soon isn't a date, as in 2027-01-31
+there are two jobs named c
+c has a run to make, but no workday left before the year 10000
+the outage can't begin after tonight
+END
+diff expected out
