@@ -66,8 +66,10 @@ Indentation is optional, and `#` begins a comment. Calendars and jobs can come i
 
 ## The library
 
-examples/weekend.stet is a whole program that uses it. A date is a `Day`, which is the number that
-`time.Date.day_number` gives.
+To use it in another project, run `stet add DIR/src/batch insurer/batch` there, where DIR is this
+project, and import its modules, as in `import insurer/batch/plans { Plan }`. src/batch/batch.stet
+lists them, and examples/weekend.stet is a whole program that uses them. A date is a `Day`, which is
+the number that `time.Date.day_number` gives.
 
 | Call | Gives |
 |-|-|

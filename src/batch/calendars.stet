@@ -1,4 +1,6 @@
 // Calendars, which say on which nights a job may run.
+pub module
+
 import ./days { Day, Span }
 
 pub type Weekday = mon | tue | wed | thu | fri | sat | sun

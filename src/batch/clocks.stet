@@ -1,4 +1,6 @@
 // Finds the business date at a moment.
+pub module
+
 import time
 import zone
 import ./days { Day }

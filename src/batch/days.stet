@@ -1,4 +1,6 @@
 // Dates as numbers, and spans of them.
+pub module
+
 import time
 
 // A date, as `time.Date.day_number` counts it. A night is named by its business date.

@@ -1,5 +1,7 @@
 // Jobs, and how each one's dates are divided among its runs. Other jobs and outages have no say in
 // that: they only change the night on which a run goes.
+pub module
+
 import ./calendars { Calendar }
 import ./days { Day, Span }
 import ./rules { Rule }

@@ -1,7 +1,9 @@
 // Plans the catch-up after an outage.
+pub module
+
 import ./days { Day, Span }
 import ./placing
-import ./plans { Plan }
+import ./plans { NoWorkdayLeft, Plan }
 import ./progress
 import ./schedules { JobId, Schedule }
 
@@ -32,7 +34,7 @@ pub OutageError is Shown {
 // Plans the nights from tonight until every job is back where it would have been, with their
 // ordinary runs too. That can take several, since a missed run still waits for a workday, and an
 // ordinary plan of those nights could put a run ahead of its supplier. Later nights are as usual.
-pub fn catch_up(schedule: Schedule, outage: Outage) -> Plan {
+pub fn catch_up(schedule: Schedule, outage: Outage) -> Plan fails OutageError | NoWorkdayLeft {
   claim if succeeds { identical(result.schedule, schedule) }
 
   // Each job goes on from the day after the last that it has covered.

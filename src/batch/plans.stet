@@ -1,8 +1,12 @@
 // A plan says which runs go on some nights, in what order, and what each waits for.
+pub module
+
 import ./days { Span }
 import ./placing
 import ./schedules { Schedule }
 import ./tracks { Run, Track }
+
+pub type NoWorkdayLeft = placing.NoWorkdayLeft
 
 // There's a track for each job. It may reach outside `nights`, since runs wait for earlier ones.
 pub type Plan {
@@ -29,7 +33,7 @@ pub spec fn Plan.is_ordinary(self) -> Bool {
 }
 
 // Plans these nights, given that all those before them went as planned.
-pub fn Plan.new(take schedule: Schedule, nights: Span) -> Plan {
+pub fn Plan.new(take schedule: Schedule, nights: Span) -> Plan fails NoWorkdayLeft {
   claim if placing.is_open_at_the_end(old schedule) { succeeds }
   claim if succeeds {
     identical(result.schedule, old schedule) and result.nights == nights

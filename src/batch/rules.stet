@@ -1,4 +1,6 @@
 // Run rules, which say on which nights a job is due.
+pub module
+
 import ./calendars { Calendar, Weekdays }
 import ./days { Day, Span }
 

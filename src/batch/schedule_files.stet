@@ -1,4 +1,6 @@
 // Reads the file in which operators describe their calendars and jobs. README.md has its format.
+pub module
+
 import time
 import tzdata
 import ./calendars { Calendar, Weekday, Weekdays }
@@ -6,7 +8,7 @@ import ./clocks { BusinessClock }
 import ./days { Day }
 import ./jobs { Cutoff, Job }
 import ./rules { Nth, Rule }
-import ./schedules { Schedule }
+import ./schedules { Schedule, ScheduleError }
 
 pub data ScheduleFile { schedule: Schedule, clock: BusinessClock }
 
@@ -22,8 +24,8 @@ type Line { number: Int, words: List<Str> }
 
 fn Line.error(self, message: Str) -> ParseError { ParseError { line_number: @number, message } }
 
-// Fails with a ParseError, or with a ScheduleError if the jobs' needs can't be met.
-pub fn parse(text: Str) -> ScheduleFile {
+// A ScheduleError means that the file was understood, but that the jobs' needs can't be met.
+pub fn parse(text: Str) -> ScheduleFile fails ParseError | ScheduleError {
   var top = List<Line>(), sections = List<List<Line>>()
   for index, raw in text.trim_prefix("\u{feff}").lines() {
     line = Line { number: index + 1, words: raw.cut('#').0.words().list() }

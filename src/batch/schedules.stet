@@ -1,4 +1,6 @@
 // A schedule is a set of jobs whose needs can all be met.
+pub module
+
 import graph
 import ./days { Day }
 import ./jobs { Job }
@@ -44,7 +46,7 @@ pub ScheduleError is Shown {
 }
 
 // The jobs may be given in any order.
-pub fn Schedule.new(start: Day, listed: [Job]) -> Schedule {
+pub fn Schedule.new(start: Day, listed: [Job]) -> Schedule fails ScheduleError {
   // It has every job that it was given, unchanged, and no others.
   claim if succeeds { result.start == start and result.jobs.size == listed.size }
   claim if succeeds {

@@ -1,4 +1,6 @@
 // Runs, and the track that holds one job's runs with no gap and no overlap.
+pub module
+
 import ./days { Day, Span }
 import ./schedules { JobId }
 

@@ -1,0 +1,8 @@
+// Decides which batch jobs run each night, which dates each run covers and which runs it waits for.
+// `stet add` needs this file, which names the package. Import the modules beside it:
+//
+// - `jobs`, `rules`, `calendars` and `days` describe the jobs, and `schedules` puts them together.
+// - `schedule_files` reads a schedule from text.
+// - `plans` plans some nights, and `outages` plans a catch-up. Their runs are in `tracks`.
+// - `clocks` finds the business date.
+pub module
