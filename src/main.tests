@@ -112,6 +112,17 @@ test "a catch-up isn't over while a job is ahead of its plan" with scenarios {
   })
 }
 
+test "--done can name a job that has = in its name" with scenarios {
+  with_tool(() => {
+    write_file("daily", "start 2027-01-01\ndate changes at 06:00 UTC\njob load=eu\nruns daily")
+    result = run_command(
+      "catch-up daily --since 2027-01-08 --done load=eu=2027-01-08 --at 2027-01-09T20:00:00Z"
+    )
+
+    expect result.exit_code == 0 and result.stdout == "2027-01-09 load=eu 2027-01-09\n"
+  })
+}
+
 test "a catch-up refuses progress that can't be right" with scenarios {
   with_tool(() => {
     command = "catch-up insurer --since 2027-01-08 --at 2027-01-09T20:00:00-05:00"
