@@ -1,4 +1,5 @@
 // These tests run the real main on a simulated machine.
+import shlex
 import server/scenarios { CommandResult, run_command, write_file }
 
 const insurer: [u8] = embed "../examples/insurer.schedule"
@@ -120,6 +121,20 @@ test "--done can name a job that has = in its name" with scenarios {
     )
 
     expect result.exit_code == 0 and result.stdout == "2027-01-09 load=eu 2027-01-09\n"
+  })
+}
+
+// A space or a # can't be part of a name.
+test "--done can name any job that the file can" with scenarios {
+  with_tool(() => {
+    for mark in List.filled_by(94, i => Char(u8(33 + i))) + ['é'] {
+      if mark == '#' { continue }
+      name = "{mark}a{mark}{mark}2027-01-01{mark}"
+      write_file("daily", "start 2027-01-01\ndate changes at 06:00 UTC\njob {name}\nruns daily")
+      done = shlex.join(["--done={name}=2027-01-08"])
+      result = run_command("catch-up daily --since 2027-01-08 {done} --at 2027-01-09T20:00:00Z")
+      expect result.exit_code == 0 and result.stdout == "2027-01-09 {name} 2027-01-09\n"
+    }
   })
 }
 
