@@ -26,10 +26,27 @@ data Now {
 }
 
 data Downtime {
-  since: Date,               // the first night that didn't go as planned
-  done: List<(Text, Date)>,  // the last date that a job covered, if it got further or less far
-  at: Moment?,               // the time to use in place of the clock's
-} where Set.of(done.map(entry => entry.0)).size == done.size, "--done names a job twice"
+  since: Date,       // the first night that didn't go as planned
+  done: List<Done>,  // the last date that a job covered, if it got further or less far
+  at: Moment?,       // the time to use in place of the clock's
+} where Set.of(done.map(entry => entry.job)).size == done.size, "--done names a job twice"
+
+data Done { job: Text, last: Date }
+
+Done is Shown {
+  fn text(self) -> Text { "{@job}={@last}" }
+}
+
+Done is FromText {
+  misfit = "must be a job and a date, such as claims=2027-01-08"
+
+  // A job's name may have an = in it, but a date can't.
+  fn read(text: Str) -> Done? {
+    (job, date) = text.cut_last('=')
+    if job.is_empty() { return none }
+    Done { job, last: try Date.parse(try date) }
+  }
+}
 
 Command is cli.Cli
 Period is cli.Cli { from as "--from DATE", through as "--through DATE" }
@@ -61,7 +78,7 @@ fn make_plan(command: Command) -> Plan {
       outages.catch_up(loaded.schedule, Outage {
         since: downtime.since.day_number(),
         tonight: business_date(loaded.clock, downtime.at),
-        done: Map.of(downtime.done, ((job, date)) => (job, date.day_number())),
+        done: Map.of(downtime.done, entry => (entry.job, entry.last.day_number())),
       })
     }
   }

@@ -155,5 +155,10 @@ test "a catch-up refuses progress that can't be right" with scenarios {
 
     twice = run_command("{command} --done claims=2027-01-08 --done claims=2027-01-07")
     expect twice.exit_code == 2 and twice.stderr.contains("--done names a job twice")
+
+    for done in ["claims", "claims=", "claims=soon", "=2027-01-08"] {
+      expect run_command("{command} --done {done}")
+        == refuses(2, "--done must be a job and a date, such as claims=2027-01-08 (see --help)")
+    }
   })
 }
