@@ -87,6 +87,11 @@ test "holidays and needs add up over lines" {
   expect listed[2].needs == ["x", "y"]
 }
 
+test "a line that follows a comment and a lone CR isn't lost" {
+  expect refusal("{top}job a\nruns daily  # after b\rneeds b\njob b\nruns every mon")
+    == "line 4: this comment has a line break in it that isn't LF or CR LF"
+}
+
 test "a mistake at the top is refused" {
   expect refusal("") == "the file needs a line `start DATE` at its top"
   expect refusal("start 2027-01-01")
