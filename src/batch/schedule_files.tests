@@ -92,6 +92,24 @@ test "a line that follows a comment and a lone CR isn't lost" {
     == "line 4: this comment has a line break in it that isn't LF or CR LF"
 }
 
+// These are all of Unicode's line breaks.
+test "a comment never hides the next line, however its own line ends" {
+  ending = each("\n", "\r\n", "\r", "\u{b}", "\u{c}", "\u{85}", "\u{2028}", "\u{2029}")
+  lines = example.utf8_lossy().lines().filter(line => not line.is_blank()).map(line => "{line}")
+  at = each(1..lines.size)
+  text = "{lines[..at].join("\n")} # a note{ending}{lines[at..].join("\n")}"
+  if ending.ends_with("\n") {
+    expect parse(text).schedule.jobs == insurer().jobs
+  } else {
+    expect refusal(text).starts_with("line {at}: this comment has a line break")
+  }
+}
+
+test "a comment may have any other text, and any line break at its end" {
+  note = each("", "# #", "\tcaf\u{e9} \u{200f}\u{5e9}", "x\r\r", "x\u{c}", "x\u{2028} \u{85}")
+  expect job("runs daily #{note}\nrespects month ends").respects_month_ends
+}
+
 test "a mistake at the top is refused" {
   expect refusal("") == "the file needs a line `start DATE` at its top"
   expect refusal("start 2027-01-01")
