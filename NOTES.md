@@ -35,6 +35,7 @@
   that suppliers are moved ahead of the first job that needs them, in the order of its `needs`.
 - A held run isn't listed until the night on which it goes.
 - A rule that counts workdays is refused in a file unless the job follows a calendar.
+- Lines end with LF or CR LF. A comment that goes on past another kind of line break is refused.
 - A calendar has just the holidays that are listed, so a year with none listed has none.
 - If the clocks skip the hour of the change, the business date changes as they jump. If they repeat
   it, it changes the first time. The command's time zones are those built into it.

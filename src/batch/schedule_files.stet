@@ -28,7 +28,12 @@ fn Line.error(self, message: Str) -> ParseError { ParseError { line_number: @num
 pub fn parse(text: Str) -> ScheduleFile fails ParseError | ScheduleError {
   var top = List<Line>(), sections = List<List<Line>>()
   for index, raw in text.trim_prefix("\u{feff}").lines() {
-    line = Line { number: index + 1, words: raw.cut('#').0.words().list() }
+    (content, comment) = raw.cut('#')
+    line = Line { number: index + 1, words: content.words().list() }
+    if hides_a_line(comment else "") {
+      fail line.error("this comment has a line break in it that isn't LF or CR LF")
+    }
+
     match line.words {
       [] => {}
       ["calendar" | "job", ..] => sections.push([line])
@@ -58,6 +63,21 @@ pub fn parse(text: Str) -> ScheduleFile fails ParseError | ScheduleError {
     .map(section => parse_job(section[0], section[1..], named))
 
   ScheduleFile { schedule: Schedule(start, listed), clock }
+}
+
+// Some editors begin a new line at these characters too. What follows one would look like a line of
+// its own, such as a `needs`, and yet be ignored.
+fn hides_a_line(comment: Str) -> Bool {
+  var is_broken = false
+  for c in comment.chars {
+    if c is '\r' | '\u{b}' | '\u{c}' | '\u{85}' | '\u{2028}' | '\u{2029}' {
+      is_broken = true
+    } else if is_broken and not c.is_space() {
+      return true
+    }
+  }
+
+  false
 }
 
 fn parse_top(lines: [Line]) -> (Day, BusinessClock) {
