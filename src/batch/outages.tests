@@ -1,3 +1,4 @@
+import ./calendars { Calendar }
 import ./helpers { banking, day, insurer, span }
 import ./jobs { Job }
 
@@ -75,6 +76,14 @@ test "a job that's ahead of its plan when time ends" {
   job = Job { name: "a", rule: :daily, cutoff: :previous_day }
   done = outage("9999-12-31", "9999-12-31", [("a", "9999-12-31")])
   expect catch_up(Schedule(day("9999-12-01"), [job]), done).runs().is_empty()
+}
+
+// December 27 is the last Monday, so the runs that are due after it have no workday.
+test "a catch-up isn't refused for a run that's due after it's over" {
+  job = Job { name: "a", rule: :daily, calendar: Calendar { weekdays: [:mon] } }
+  plan = catch_up(Schedule(day("9999-12-01"), [job]), outage("9999-12-20", "9999-12-22"))
+  expect plan.nights == span("9999-12-22", "9999-12-27")
+  expect plan.runs().map(run => run.dates.first) == span("9999-12-14", "9999-12-27").days()
 }
 
 test "progress that can't have happened is refused" {
