@@ -1,6 +1,7 @@
 import ./calendars { Calendar }
 import ./helpers { banking, day, insurer, span }
 import ./jobs { Job }
+import ./model { Sketches, jobs_of }
 
 fn outage(since: Str, tonight: Str, done: [(Str, Str)] = []) -> Outage {
   Outage {
@@ -84,6 +85,36 @@ test "a catch-up isn't refused for a run that's due after it's over" {
   plan = catch_up(Schedule(day("9999-12-01"), [job]), outage("9999-12-20", "9999-12-22"))
   expect plan.nights == span("9999-12-22", "9999-12-27")
   expect plan.runs().map(run => run.dates.first) == span("9999-12-14", "9999-12-27").days()
+}
+
+type NightsLeft = Int where 0 <= it <= 60
+
+// Weekdays and months repeat every 400 years, so the same outage that much earlier shows which
+// nights the runs need.
+test "as time ends, a catch-up fails just if a run that's due in it has no night" (
+  sketches: Sketches,
+  a: NightsLeft,
+  b: NightsLeft,
+) {
+  cycle = 146_097
+  end = days.last_day - cycle
+  listed = jobs_of(sketches)
+  (since, tonight) = (end - max(a, b), end - min(a, b))
+  schedule = Schedule(end - 90, listed)
+  early = catch_up(schedule, Outage { since, tonight })
+  nights = Span { first: tonight, last: min(early.nights.last, end) }
+  resumed = Plan.resume(schedule, early.tracks.map(track => track.first), nights)
+  tracks = resumed.tracks + Plan(schedule, nights).tracks
+
+  late_schedule = Schedule(schedule.start + cycle, listed)
+  late_outage = Outage { since: since + cycle, tonight: tonight + cycle }
+  if tracks.any(track => track.runs.any(run => run.night > end)) {
+    expect catch_up(late_schedule, late_outage) fails NoWorkdayLeft { .. }
+  } else {
+    late = catch_up(late_schedule, late_outage)
+    expect late.nights.last == nights.last + cycle
+    expect listing(late) == listing(resumed).map(line => line.replace("9599-", "9999-"))
+  }
 }
 
 test "progress that can't have happened is refused" {
