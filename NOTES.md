@@ -46,4 +46,5 @@
 - A catch-up is refused if it begins after tonight, or if a job is said to have covered a date after
   tonight or one that its supplier hasn't. A job that has done nothing is done to the eve of the start.
 - A catch-up doesn't link a run to runs that were made before it.
-- Dates run from the year 0 to 9999. A plan fails if a due run has no workday left in that time.
+- Dates run from the year 0 to 9999. A plan fails if a run that's due by its last night has no
+  workday left in that time. So does a catch-up, also if the ordinary plan of its nights has one.

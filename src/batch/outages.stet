@@ -88,10 +88,21 @@ pub fn catch_up(schedule: Schedule, outage: Outage) -> Plan fails OutageError | 
   check_possible(schedule, outage, actual)
 
   // This looks twice as far ahead each time, until it finds the night on which the two plans meet.
-  var horizon = outage.tonight
+  var next = outage.tonight, step = 1
   loop {
-    usual = Plan.resume(copy schedule, planned, Span { first: outage.since, last: horizon })
-    resumed = Plan.resume(copy schedule, actual, Span { first: outage.tonight, last: horizon })
+    invariant outage.tonight <= next and step >= 1
+
+    horizon = min(next + step - 1, days.last_day)
+    (usual, resumed) = (
+      Plan.resume(copy schedule, planned, Span { first: outage.since, last: horizon }),
+      Plan.resume(copy schedule, actual, Span { first: outage.tonight, last: horizon }),
+    ) catch e {
+      // The run that has no workday may only be due after the plans meet, so look less far.
+      if step == 1 { fail e }
+      step = 1
+      continue
+    }
+
     if meeting_night(resumed, usual) is some(last) {
       plan = Plan.resume(schedule, actual, Span { first: outage.tonight, last })
       proof stands_in(plan, resumed, usual)
@@ -103,7 +114,8 @@ pub fn catch_up(schedule: Schedule, outage: Outage) -> Plan fails OutageError | 
       return resumed
     }
 
-    horizon = min(horizon + (horizon - outage.tonight) + 1, days.last_day)
+    next = horizon + 1
+    step *= 2
   }
 }
 
