@@ -159,20 +159,20 @@ fn Made.text(self) -> Text {
 }
 
 // Describes the runs from this night on, with their links to any of `linkable`.
-fn Model.describe(self, first_night: Date, linkable: [Made]) -> List<(Text, Set<Text>)> {
+fn Model.describe(self, first_night: Date, linkable: [Made]) -> List<(Text, List<Text>)> {
   @made.filter(made => made.night >= first_night).map(made => {
     links = linkable.filter(other => {
       @jobs.any(job => job.name == made.work.job and job.needs.has(other.work.job))
         and other.work.dates.any(date => made.work.dates.has(date))
     })
 
-    (made.text(), Set.of(links.map(link => link.text())))
+    (made.text(), links.map(link => link.text()).sorted())
   })
 }
 
-fn describe(plan: Plan) -> List<(Text, Set<Text>)> {
+fn describe(plan: Plan) -> List<(Text, List<Text>)> {
   plan.runs().map(run => {
-    (run_text(plan, run), Set.of(plan.waits_for(run).map(link => run_text(plan, link))))
+    (run_text(plan, run), plan.waits_for(run).map(link => run_text(plan, link)).sorted())
   })
 }
 
@@ -250,6 +250,19 @@ fn expect_catch_up(listed: [Job], outage: Outage, stopped: Model) {
   catching_up = model.made.count(made => made.night.day_number() <= plan.nights.last)
   expect describe(plan) == expected[..catching_up]
   expect describe(after).map(run => run.0) == expected[catching_up..].map(run => run.0)
+
+  // Later plans don't know of the outage, so a link names a run as it was planned. Its dates have
+  // been finished all the same, before the outage or by a run that ends where the link does.
+  for run in after.runs() {
+    for link in after.waits_for(run) {
+      (job, last) = (schedule.jobs[link.job].name, Date.from_day_number(link.dates.last))
+      expect stopped.covered.has((job, last)) or model.made.any(made => {
+        made.work.job == job
+          and made.work.dates.last() == last
+          and made.night.day_number() <= run.night
+      })
+    }
+  }
 }
 
 // How many dates a job is ahead of its plan, or behind it. It may well be in the middle of a run.
