@@ -120,7 +120,7 @@ that return. Indexes and arithmetic that aren't proved safe are checked at run t
 **Proved of the business date**
 - It's the last date that has begun, and it never goes backward, in any time zone.
 - In the years 1 to 9998, a date begins the first time that the clocks show the hour of the change.
-  When it begins if they skip that hour is only tested, in every built-in zone from 2000 to 2039.
+  When it begins if they skip that hour is only tested, in every built-in zone from 1800 to 2199.
 
 **Only tested**
 - That a sound list of jobs is accepted, and the order of a night's jobs where neither needs the

@@ -59,10 +59,10 @@ test "the business date never goes backward, and keeps up with the clock" {
 }
 
 test "in every zone, a date begins as the clocks reach or jump past the hour" {
-  end = moment("2040-01-01T00:00:00Z")
+  end = moment("2200-01-01T00:00:00Z")
   for name in tzdata.names() {
     place = clock(name, "00:00").zone
-    var change = moment("2000-01-01T00:00:00Z")
+    var change = moment("1800-01-01T00:00:00Z")
     while place.next_change(change) is some(next) and next < end {
       change = next
 
@@ -72,6 +72,19 @@ test "in every zone, a date begins as the clocks reach or jump past the hour" {
       business = BusinessClock { zone: place, changes_at: time.time_of_day(hour) }
       begins = business.beginning(time.date(hour).day_number())
       expect begins <= change and reading(place, begins - 1ms) < hour <= reading(place, begins)
+    }
+  }
+}
+
+// A date that's skipped is never `tonight`, so its runs would be missed. Samoa's was the last.
+test "no zone skips a whole business date after 2011" {
+  end = moment("2200-01-01T00:00:00Z")
+  for name in tzdata.names() {
+    place = clock(name, "00:00").zone
+    var change = moment("2012-01-01T00:00:00Z")
+    while place.next_change(change) is some(next) and next < end {
+      change = next
+      expect reading(place, change) - reading(place, change - 1ms) < 24h
     }
   }
 }
