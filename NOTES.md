@@ -15,6 +15,22 @@
   each supplier, so jobs that need each other in a circle are refused.
 - **Which way does an evening change of date go?** A business date always begins on its own calendar
   date. With a change at 18:00, Monday lasts from Monday 18:00 to Tuesday 18:00.
+- **Should links after a catch-up show the runs as they really went?** They show them as planned. If
+  January 8's premiums were caught up on the 11th, February's close still says `after premiums
+  2027-01-08 on 2027-01-08`, and a run that stopped partway is named by all its dates. The order is
+  safe, but a scheduler that waits for that very run would wait forever. The alternatives are to
+  take a record of past runs, or to keep a catch-up going until no later run links into it.
+- **Should a catch-up last for weeks because a monthly job is ahead of its plan?** It does, until
+  that job's next run. The alternative is to end it for each job separately.
+- **Should `tonight` list the runs of a business date that the clocks skip?** It doesn't, so they're
+  missed unless the operator asks for a catch-up. It takes a jump of a whole day, as in Samoa in
+  2011 with a change at 00:00, and no built-in zone has one since. The alternative is to list them
+  with the next night's, when their calendar may be closed.
+- **May a name have a `#`, as mainframe jobs' names can?** No. It begins a comment, so `needs PAY#1
+  CLAIMS` is read as `needs PAY`, with no warning if there's a `job PAY#1`. The alternative is for
+  only a `#` that begins a word to begin a comment.
+- **Should a plan be refused past the last year that has holidays listed?** It isn't, so a calendar
+  that nobody has renewed is open on New Year's Day. The alternative is a last date for each one.
 
 ## Rules that must always hold
 1. Each job's runs cover every date exactly once, weekends and holidays included.
@@ -39,10 +55,7 @@
 - A calendar has just the holidays that are listed, so a year with none listed has none.
 - If the clocks skip the hour of the change, the business date changes as they jump. If they repeat
   it, it changes the first time. The command's time zones are those built into it.
-- If the clocks skip a whole business date, as Samoa's did in 2011 for a change at 00:00, it's never
-  `tonight`. Its runs have to be made by a catch-up.
-- A catch-up lasts until every job is where the ordinary plan has it. So if a monthly job is ahead
-  of its plan, the catch-up goes on until that job's next run.
+- If an option other than `--done` is given twice, the last one counts.
 - A catch-up is refused if it begins after tonight, or if a job is said to have covered a date after
   tonight or one that its supplier hasn't. A job that has done nothing is done to the eve of the start.
 - A catch-up doesn't link a run to runs that were made before it.

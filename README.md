@@ -39,16 +39,23 @@ For a job that got further, or not as far, give the last date that it covered wi
     nightly: back on plan after the night of 2027-01-11
 
 The list includes the ordinary runs of those nights. **Follow it in place of `tonight` until it's
-over,** since `plan` and `tonight` assume that every earlier night went as the file says. For the
-same reason, if you edit the file in a way that changes runs already made, go on with `catch-up`
-and a `--done` for each job that it affects.
+over,** since `plan` and `tonight` assume that every earlier night went as the file says. The
+program keeps no record of what has run, so:
+- Keep the list. If you ask again, as after a second outage, give a `--done` for each job that has
+  run since `--since`, or its runs are listed again.
+- Once it's over, an `after` line still shows a caught-up run as it was first planned. Match it by
+  its job and last date, and not by its night.
+- If an edit to the file changes a night that has passed, go on with `catch-up` and a `--done` for
+  each job that it affects. Adding a job does that, and a new holiday can: closing a month's last
+  workday moves `on workday 1 from end` to the workday before.
 
 The exit code is 1 if the schedule or the outage is refused, 2 for a bad command line or a file that
-can't be read, and 3 if output was lost.
+can't be read, and 3 if output was lost. A closed pipe ends it by SIGPIPE.
 
 ## The schedule file
 
-Indentation is optional, and `#` begins a comment. Calendars and jobs can come in any order.
+Indentation is optional. `#` begins a comment, even in the middle of a word, so a name can't have
+one. Calendars and jobs can come in any order.
 
 | Line | Meaning |
 |-|-|
@@ -80,7 +87,8 @@ the number that `time.Date.day_number` gives.
 | `BusinessClock.date_at(now)` | The business date at a moment |
 
 A plan is worked out from the schedule's start. For 1,000 jobs that have run for 20 years, tonight's
-takes about half a second and 300 MB.
+takes about half a second and 300 MB. Checking a schedule takes time by the square of its jobs,
+which is about a second for 20,000.
 
 ## What's proved, and what's tested
 
@@ -112,10 +120,12 @@ that return. Indexes and arithmetic that aren't proved safe are checked at run t
   night that has passed.
 - It's over on the first night that leaves every job just where the ordinary plan has it, or else
   when the year 9999 ends. Followed by the ordinary plan, it repeats no date and skips none, whether
-  jobs were behind, ahead or partway through a run. That trusts `--since` and `--done` to be true.
+  jobs were behind, ahead or partway through a run. That trusts `--since` and `--done` to be true,
+  and the schedule to stay the same.
 - An outage is refused if it begins after tonight, names an unknown job, or has a job done to before
   the eve of the start, to after tonight or past a supplier. If every job may run on Friday,
-  December 31, 9999, no other outage is refused and no plan fails. Otherwise that's only tested.
+  December 31, 9999, no other outage is refused and no plan fails. For other calendars, it's only
+  tested that they fail just when the workdays run out at the end of 9999.
 
 **Proved of the business date**
 - It's the last date that has begun, and it never goes backward, in any time zone.
@@ -126,6 +136,9 @@ that return. Indexes and arithmetic that aren't proved safe are checked at run t
 - That a sound list of jobs is accepted, and the order of a night's jobs where neither needs the
   other. These are compared with a model that lives through each night of generated schedules and
   outages, as are the runs, the links and the night on which a catch-up is over.
+- That no link is listed twice, and that a link in a plan after a catch-up ends on the same date as
+  a run that was really made. What's proved of links is about one plan's own runs.
 - Reading the file, by examples and by reading back generated schedules.
 - The command's arguments, output, messages and exit codes, by examples. Scripts run the built
-  program on 1,000 jobs, on 10,000 years and with a full disk.
+  program on 1,000 jobs, on 10,000 years and with a full disk, and use the library from another
+  project.
