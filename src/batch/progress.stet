@@ -125,6 +125,7 @@ pub proof fn lists_once(plan: Plan, id: Size, day: Int) {
     track.has_covered(day, plan.nights.last) and not track.has_covered(day, plan.nights.first - 1)
   )
 
+  // No two listed runs share the date, and some run of the track has it.
   at_most_once(plan.runs(), id, day)
   if track.first <= day < track.end { tracks.has_run(track, day) }
 }

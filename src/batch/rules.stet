@@ -66,6 +66,8 @@ pub fn Rule.due_nights(self, calendar: Calendar, period: Span) -> List<Day> {
   claim @are_due_nights(calendar, result, period.first, period.last + 1)
 
   var nights = List<Day>(), month = days.month_of(period.first)
+
+  // A month's first date is in that same month.
   proof days.months_tile(period.first, month.first)
   loop {
     invariant is_month(month) and period.first <= month.last and month.first <= period.last
