@@ -90,7 +90,8 @@ pub fn catch_up(schedule: Schedule, outage: Outage) -> Plan fails OutageError | 
   // This looks twice as far ahead each time, until it finds the night on which the two plans meet.
   var next = outage.tonight, step = 1
   loop {
-    invariant outage.tonight <= next and step >= 1
+    invariant outage.tonight <= next <= days.last_day and step >= 1
+    decreases 2 * (days.last_day - next) + Int(step > 1)
 
     horizon = min(next + step - 1, days.last_day)
     (usual, resumed) = (
