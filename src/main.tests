@@ -162,3 +162,34 @@ test "a catch-up refuses progress that can't be right" with scenarios {
     }
   })
 }
+
+test "a job waits for a supplier with # in its name, and for the one after it" with scenarios {
+  with_tool(() => {
+    write_file(
+      "s",
+      """
+        start 2027-01-03
+        date changes at 06:00 America/New_York
+        job PAY#1
+          runs daily
+        job CLAIMS
+          runs every mon
+        job POST
+          runs daily
+          needs PAY#1 CLAIMS
+        """,
+    )
+
+    expect run_command("plan s --from 2027-01-03 --through 2027-01-04") == prints("""
+      2027-01-03 PAY#1 2027-01-03
+      2027-01-04 PAY#1 2027-01-04
+      2027-01-04 CLAIMS 2027-01-03..2027-01-04
+      2027-01-04 POST 2027-01-03 (due 2027-01-03)
+        after PAY#1 2027-01-03 on 2027-01-03
+        after CLAIMS 2027-01-03..2027-01-04 on 2027-01-04
+      2027-01-04 POST 2027-01-04
+        after PAY#1 2027-01-04 on 2027-01-04
+        after CLAIMS 2027-01-03..2027-01-04 on 2027-01-04
+      """)
+  })
+}
