@@ -124,12 +124,11 @@ test "--done can name a job that has = in its name" with scenarios {
   })
 }
 
-// A space or a # can't be part of a name.
+// A name can't have a space, or begin with a #.
 test "--done can name any job that the file can" with scenarios {
   with_tool(() => {
     for mark in List.filled_by(94, i => Char(u8(33 + i))) + ['é'] {
-      if mark == '#' { continue }
-      name = "{mark}a{mark}{mark}2027-01-01{mark}"
+      name = "{mark}a{mark}{mark}2027-01-01{mark}".trim_prefix("#")
       write_file("daily", "start 2027-01-01\ndate changes at 06:00 UTC\njob {name}\nruns daily")
       done = shlex.join(["--done={name}=2027-01-08"])
       result = run_command("catch-up daily --since 2027-01-08 {done} --at 2027-01-09T20:00:00Z")
@@ -191,5 +190,39 @@ test "a job waits for a supplier with # in its name, and for the one after it" w
         after PAY#1 2027-01-04 on 2027-01-04
         after CLAIMS 2027-01-03..2027-01-04 on 2027-01-04
       """)
+  })
+}
+
+test "a # begins a comment only where it begins a word" with scenarios {
+  with_tool(() => {
+    write_file(
+      "s",
+      """
+        #payroll
+        start 2027-01-04
+        date changes at 06:00 America/New_York
+        calendar US# #the bank
+          workdays mon tue wed thu fri
+        job PAY#1 # first
+          follows US#
+          runs every workday
+        job PAY#2
+          runs daily\t#after a tab
+          needs PAY#1 #PAY#3
+        """,
+    )
+
+    result = run_command(
+      "catch-up s --since 2027-01-05 --done PAY#1=2027-01-05 --at 2027-01-06T20:00:00-05:00"
+    )
+
+    expect result.exit_code == 0
+    expect result.stderr == "nightly: back on plan after the night of 2027-01-06\n"
+    expect result.stdout.lines() == [
+      "2027-01-06 PAY#1 2027-01-06",
+      "2027-01-06 PAY#2 2027-01-05 (due 2027-01-05)",
+      "2027-01-06 PAY#2 2027-01-06",
+      "  after PAY#1 2027-01-06 on 2027-01-06",
+    ]
   })
 }

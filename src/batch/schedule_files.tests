@@ -87,6 +87,65 @@ test "holidays and needs add up over lines" {
   expect listed[2].needs == ["x", "y"]
 }
 
+// The characters of a name or a comment. A # has a case of its own, so that it's drawn often.
+type Mark = hash | other(Char)
+type Marks = List<Mark> where it.size <= 4
+
+fn word_of(marks: [Mark]) -> Text {
+  marks.map(mark => if mark is :other(c) and not c.is_space() { "{c}" } else { "#" }).join("")
+}
+
+table Gap   | chars: Str {
+  space     | " "
+  tab       | "\t"
+  several   | " \t "
+  lone_cr   | "\r"
+  form_feed | "\u{c}"
+}
+
+// A name, the white space that goes around it, and what may end the line after it.
+data Naming { marks: Marks, gap: Gap, comment: Marks?, ends_line: Bool }
+
+fn Naming.line_end(self) -> Text {
+  marks = @comment else return "\n"
+  "{@gap.chars}#{word_of(marks)} needs nobody\n#{word_of(marks)}\n"
+}
+
+test "any name is read whole, and a job has every supplier that its `needs` lines name" (
+  namings: List<Naming>,
+) {
+  var text = "{top}", needs = "", names = List<Text>()
+  for i, naming in namings {
+    name = "{i}_{word_of(naming.marks)}"
+    (gap, end) = (naming.gap.chars, naming.line_end())
+    text.add("calendar{gap}{name}{end}workdays mon{end}")
+    text.add("job{gap}{name}{end}runs daily{end}follows{gap}{name}{end}")
+    if i == 0 or needs.ends_with("\n") { needs.add("needs") }
+    needs.add("{gap}{name}{if naming.ends_line { end } else { "" }}")
+    names.push(name)
+  }
+
+  schedule = parse("{text}job last\nruns daily\n{needs}").schedule
+  expect schedule.jobs.map(listed => listed.name) == names + ["last"]
+  expect schedule.suppliers[names.size].map(id => schedule.jobs[id].name) == names
+}
+
+// Only a job that nothing needs can take a new name without more edits.
+test "a # that's joined to any word of the example is part of that word" {
+  lines = example.utf8_lossy().lines().map(line => line.cut('#').0.words().list())
+  at = each(0..lines.size)
+  for position, word in lines[at] {
+    var edited = lines.map(words => words.map(kept => "{kept}"))
+    edited[at][position] = "{word}#note"
+    text = edited.map(words => words.join(" ")).join("\n")
+    if word is "reserves" | "close" {
+      expect parse(text).schedule.find("{word}#note") is not none
+    } else {
+      expect parse(text) fails
+    }
+  }
+}
+
 test "a line that follows a comment and a lone CR isn't lost" {
   expect refusal("{top}job a\nruns daily  # after b\rneeds b\njob b\nruns every mon")
     == "line 4: this comment has a line break in it that isn't LF or CR LF"
@@ -129,6 +188,8 @@ test "a mistake in a calendar is refused" {
   expect refusal("{top}calendar c\nworkdays monday").starts_with("line 4: monday isn't one of")
   expect refusal("{top}calendar c\nworkdays mon\nworkdays tue")
     == "line 5: `workdays` was already given"
+  expect refusal("{top}calendar c\nholidays 2027-01-01#note 2027-01-18")
+    == "line 4: 2027-01-01#note isn't a date, as in 2027-01-31"
   expect refusal("{top}calendar c\nruns daily").starts_with("line 4: in a calendar, expected")
   expect refusal("{top}calendar c\nworkdays mon\ncalendar c")
     == "line 5: there are two calendars named c"
@@ -139,6 +200,8 @@ test "a mistake in a job is refused" {
   expect refusal("{top}job a") == "line 3: this job needs a `runs` line"
   expect refusal("{top}job a\nruns daily\nruns daily") == "line 5: `runs` was already given"
   expect refusal("{top}job a\nruns often").starts_with("line 4: after `runs`, expected")
+  expect refusal("{top}job a\nruns daily#note").starts_with("line 4: after `runs`, expected")
+  expect refusal("{top}job #a") == "line 3: a job needs a name of one word"
   expect refusal("{top}job a\ncovers all").starts_with("line 4: expected `covers through`")
   expect refusal("{top}job a\nrespects month").starts_with("line 4: in a job, expected")
   expect refusal("{top}job a\nfollows c") == "line 4: there's no calendar named c"
