@@ -26,9 +26,6 @@
   missed unless the operator asks for a catch-up. It takes a jump of a whole day, as in Samoa in
   2011 with a change at 00:00, and no built-in zone has one since. The alternative is to list them
   with the next night's, when their calendar may be closed.
-- **May a name have a `#`, as mainframe jobs' names can?** No. It begins a comment, so `needs PAY#1
-  CLAIMS` is read as `needs PAY`, with no warning if there's a `job PAY#1`. The alternative is for
-  only a `#` that begins a word to begin a comment.
 - **Should a plan be refused past the last year that has holidays listed?** It isn't, so a calendar
   that nobody has renewed is open on New Year's Day. The alternative is a last date for each one.
 
@@ -40,6 +37,7 @@
 5. No run is held longer than its suppliers and its calendar make it.
 6. Catching up after an outage repeats no date and skips none, and keeps the rules above.
 7. The business date never goes backward, even when the clocks do.
+8. A name is read whole, and a job waits for every supplier that its `needs` lines name.
 
 ## Other rules that a user would notice
 - A run that's due on a closed day goes on the next workday, never the one before, and keeps its
@@ -51,6 +49,8 @@
   that suppliers are moved ahead of the first job that needs them, in the order of its `needs`.
 - A held run isn't listed until the night on which it goes.
 - A rule that counts workdays is refused in a file unless the job follows a calendar.
+- Words are separated by ASCII white space. A no-break space is part of its word, so a `#` after one
+  doesn't begin a comment.
 - Lines end with LF or CR LF. A comment that goes on past another kind of line break is refused.
 - A calendar has just the holidays that are listed, so a year with none listed has none.
 - If the clocks skip the hour of the change, the business date changes as they jump. If they repeat

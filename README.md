@@ -54,8 +54,8 @@ can't be read, and 3 if output was lost. A closed pipe ends it by SIGPIPE.
 
 ## The schedule file
 
-Indentation is optional. `#` begins a comment, even in the middle of a word, so a name can't have
-one. Calendars and jobs can come in any order.
+Indentation is optional. Calendars and jobs can come in any order. A `#` that begins a word begins a
+comment, and any other is part of its word. So `PAY#1` is a name, and `runs daily#note` is refused.
 
 | Line | Meaning |
 |-|-|
@@ -138,7 +138,8 @@ that return. Indexes and arithmetic that aren't proved safe are checked at run t
   outages, as are the runs, the links and the night on which a catch-up is over.
 - That no link is listed twice, and that a link in a plan after a catch-up ends on the same date as
   a run that was really made. What's proved of links is about one plan's own runs.
-- Reading the file, by examples and by reading back generated schedules.
+- Reading the file, by examples and by reading back generated schedules. That includes that a name
+  is read whole, and that a job gets every supplier that its `needs` lines name.
 - The command's arguments, output, messages and exit codes, by examples. Scripts run the built
   program on 1,000 jobs, on 10,000 years and with a full disk, and use the library from another
   project.

@@ -28,9 +28,9 @@ fn Line.error(self, message: Str) -> ParseError { ParseError { line_number: @num
 pub fn parse(text: Str) -> ScheduleFile fails ParseError | ScheduleError {
   var top = List<Line>(), sections = List<List<Line>>()
   for index, raw in text.trim_prefix("\u{feff}").lines() {
-    (content, comment) = raw.cut('#')
+    (content, comment) = cut_comment(raw)
     line = Line { number: index + 1, words: content.words().list() }
-    if hides_a_line(comment else "") {
+    if hides_a_line(comment) {
       fail line.error("this comment has a line break in it that isn't LF or CR LF")
     }
 
@@ -63,6 +63,15 @@ pub fn parse(text: Str) -> ScheduleFile fails ParseError | ScheduleError {
     .map(section => parse_job(section[0], section[1..], named))
 
   ScheduleFile { schedule: Schedule(start, listed), clock }
+}
+
+// Splits a line at the first # that begins a word. Any other # is part of its word, as in PAY#1.
+fn cut_comment(raw: Str) -> (Str, Str) {
+  for at, byte in raw.bytes {
+    if byte == '#' and (at == 0 or raw[at - 1].is_space()) { return (raw[..at], raw[at..]) }
+  }
+
+  (raw, "")
 }
 
 // Some editors begin a new line at these characters too. What follows one would look like a line of
