@@ -22,13 +22,13 @@ cat > src/main.stet <<'END'
 import time
 import insurer/batch/calendars { Calendar }
 import insurer/batch/clocks { BusinessClock }
-import insurer/batch/days { Day, Span }
+import insurer/batch/days { Day, MonthEnd, NotMonthEnd, Span }
 import insurer/batch/jobs { Cutoff, Job }
 import insurer/batch/outages { Outage, OutageError }
 import insurer/batch/plans { NoWorkdayLeft, Plan }
 import insurer/batch/rules { Rule }
 import insurer/batch/schedule_files { ParseError }
-import insurer/batch/schedules { Schedule, ScheduleError }
+import insurer/batch/schedules { CalendarExpired, Schedule, ScheduleError }
 import insurer/batch/tracks { Run }
 
 fn main() {
@@ -51,6 +51,14 @@ fn main() {
   _ = outages.catch_up(file.schedule, Outage { since: tonight + 1, tonight }) catch OutageError(e) {
     Console.print("{e}")
   }
+
+  lapsed = Calendar { valid_through: MonthEnd(tonight - 9) }
+  ended = Schedule(tonight, [Job { ..job, calendar: lapsed }])
+  _ = MonthEnd(tonight) catch NotMonthEnd(e) { Console.print("{e}") }
+  _ = Plan(ended, end) catch CalendarExpired(e) { Console.print("{e}") }
+  _ = outages.catch_up(ended, Outage { since: tonight, tonight }) catch CalendarExpired(e) {
+    Console.print("{e.job} {days.date_of(e.last_date)} {lapsed == mondays}")
+  }
 }
 END
 stet run src/main.stet > out
@@ -60,5 +68,8 @@ line 1: soon isn't a date, as in 2027-01-31
 there are two jobs named c
 c has a run to make, but no workday left before the year 10000
 the outage can't begin after tonight
+2027-01-09 isn't the last day of a month
+c follows a calendar that's only valid through 2026-12-31
+c 2026-12-31 false
 END
 diff expected out

@@ -1,7 +1,7 @@
 // Calendars, which say on which nights a job may run.
 pub module
 
-import ./days { Day, Span }
+import ./days { Day, MonthEnd, Span }
 
 pub type Weekday = mon | tue | wed | thu | fri | sat | sun
 
@@ -22,6 +22,9 @@ pub type Weekdays = List<Weekday> where it.size > 0
 pub data Calendar {
   weekdays: Weekdays = [:mon, :tue, :wed, :thu, :fri, :sat, :sun],
   holidays: Set<Day> = Set(),
+  // The last date for which it can be trusted. It ends a month, since rules count a whole month's
+  // workdays. It has no say in which dates are workdays.
+  valid_through: MonthEnd? = none,
 }
 
 pub spec fn Calendar.is_open(self, day: Int) -> Bool {

@@ -75,3 +75,23 @@ pub fn month_of(day: Day) -> Span {
   month = date_of(day).year_month()
   Span { first: month.first_day().day_number(), last: month.last_day().day_number() }
 }
+
+// A date that's the last of its month.
+pub type MonthEnd { pub readonly day: Day }
+  claim @day == month_end(@day)
+
+pub MonthEnd is Equal
+
+pub data NotMonthEnd { day: Day }
+
+pub NotMonthEnd is Shown {
+  fn text(self) -> Text { "{date_of(@day)} isn't the last day of a month" }
+}
+
+pub fn MonthEnd.new(day: Day) -> MonthEnd fails NotMonthEnd {
+  claim succeeds == (day == month_end(day))
+  claim if succeeds { result.day == day }
+
+  if day != month_of(day).last { fail NotMonthEnd { day } }
+  MonthEnd { day }
+}

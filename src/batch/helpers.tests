@@ -1,6 +1,6 @@
 import time
 import ./calendars { Calendar }
-import ./days { Day, Span }
+import ./days { Day, MonthEnd, Span }
 import ./jobs { Job }
 import ./schedules { Schedule }
 
@@ -33,4 +33,11 @@ pub fn insurer() -> Schedule {
       needs: ["premiums"],
     },
   ])
+}
+
+// The insurer, with a last date for the calendar of its close alone.
+pub fn insurer_through(last_date: Str) -> Schedule {
+  var listed = insurer().jobs
+  listed[3].calendar.valid_through = MonthEnd(day(last_date))
+  Schedule(day("2027-01-01"), listed)
 }

@@ -2,12 +2,12 @@
 // calendar dates, and shares only the data types with the library.
 import time { Date }
 import ./calendars { Calendar, Weekday, Weekdays }
-import ./days { Day, Span }
+import ./days { Day, MonthEnd, Span }
 import ./jobs { Cutoff, Job }
 import ./outages { Outage }
 import ./plans { Plan }
 import ./rules { Rule }
-import ./schedules { Schedule }
+import ./schedules { CalendarExpired, Schedule }
 import ./tracks { Run }
 
 // A number of days from the start. It reaches across a year's end and a leap day.
@@ -184,10 +184,41 @@ fn run_text(plan: Plan, run: Run) -> Text {
   "{plan.schedule.jobs[run.job].name} {first} {last} due {due} on {night}"
 }
 
+// For each job, how many months after an answer's last night its calendar ends, if it does.
+type Endings = [MonthsLater?; 5]
+type MonthsLater = Int where -2 <= it <= 2
+
+// Gives the calendars last dates, and asks again for `endless`, which has been checked without
+// them. The answer has to be the same, unless one of those dates is before its last night.
+fn expect_same_or_refused<E>(
+  endless: Plan,
+  endings: Endings,
+  ask: fn(Schedule) -> Plan fails CalendarExpired | E,
+) {
+  last_night = Date.from_day_number(endless.nights.last)
+  var listed = endless.schedule.jobs, passed = List<CalendarExpired>()
+  for i, edit job in listed {
+    months = endings[i] else continue
+    month = last_night.plus_months(months) else panic("it's near 2027")
+    last_date = month.with_day(31).day_number()
+    job.calendar.valid_through = MonthEnd(last_date)
+    if months < 0 { passed.push(CalendarExpired { job: job.name, last_date }) }
+  }
+
+  plan = ask(Schedule(endless.schedule.start, listed)) catch CalendarExpired(e) {
+    expect passed.has(e) and passed.all(other => e.last_date <= other.last_date)
+    return
+  }
+
+  expect passed.is_empty()
+  expect plan.nights == endless.nights and describe(plan) == describe(endless)
+}
+
 test "a plan has the model's runs, nights, order and links" (
   sketches: Sketches,
   a: Offset,
   b: Offset,
+  endings: Endings,
 ) {
   listed = jobs_of(sketches)
   (first, last) = (date_at(min(a, b)), date_at(max(a, b)))
@@ -195,6 +226,7 @@ test "a plan has the model's runs, nights, order and links" (
   nights = Span { first: first.day_number(), last: last.day_number() }
   plan = Plan(Schedule(date_at(0).day_number(), listed), nights)
   expect describe(plan) == model.describe(first, model.made)
+  expect_same_or_refused(plan, endings, schedule => Plan(schedule, nights))
 }
 
 // Takes back the runs after the first `count`, as if the machine had stopped there.
@@ -210,6 +242,7 @@ test "a catch-up, and the ordinary plans after it, make just the runs that the m
   a: Offset,
   b: Offset,
   made_before_stopping: u8,
+  endings: Endings,
 ) {
   listed = jobs_of(sketches)
   (since, tonight) = (date_at(min(a, b)), date_at(max(a, b)))
@@ -223,12 +256,12 @@ test "a catch-up, and the ordinary plans after it, make just the runs that the m
   }
 
   outage = Outage { since: since.day_number(), tonight: tonight.day_number(), done }
-  expect_catch_up(listed, outage, model)
+  expect_catch_up(listed, outage, model, endings)
 }
 
 // Checks the catch-up and the 40 nights after it. `stopped` is the model as the outage left it,
 // with the runs of its first night already due.
-fn expect_catch_up(listed: [Job], outage: Outage, stopped: Model) {
+fn expect_catch_up(listed: [Job], outage: Outage, stopped: Model, endings: Endings) {
   (since, tonight) = (Date.from_day_number(outage.since), Date.from_day_number(outage.tonight))
   schedule = Schedule(date_at(0).day_number(), listed)
   plan = outages.catch_up(schedule, outage)
@@ -250,6 +283,7 @@ fn expect_catch_up(listed: [Job], outage: Outage, stopped: Model) {
   catching_up = model.made.count(made => made.night.day_number() <= plan.nights.last)
   expect describe(plan) == expected[..catching_up]
   expect describe(after).map(run => run.0) == expected[catching_up..].map(run => run.0)
+  expect_same_or_refused(plan, endings, ending => outages.catch_up(ending, outage))
 
   // Later plans don't know of the outage, so a link names a run as it was planned. Its dates have
   // been finished all the same, before the outage or by a run that ends where the link does.
@@ -293,6 +327,7 @@ test "a catch-up makes the model's runs when jobs are behind, ahead or partway t
   a: Offset,
   b: Offset,
   drifts: [Drift; 5],
+  endings: Endings,
 ) {
   listed = jobs_of(sketches)
   (since, tonight) = (date_at(min(a, b)), date_at(max(a, b)))
@@ -308,5 +343,5 @@ test "a catch-up makes the model's runs when jobs are behind, ahead or partway t
   }
 
   outage = Outage { since: since.day_number(), tonight: tonight.day_number(), done }
-  expect_catch_up(listed, outage, model)
+  expect_catch_up(listed, outage, model, endings)
 }

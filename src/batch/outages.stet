@@ -5,7 +5,7 @@ import ./days { Day, Span }
 import ./placing
 import ./plans { NoWorkdayLeft, Plan }
 import ./progress
-import ./schedules { JobId, Schedule }
+import ./schedules { CalendarExpired, JobId, Schedule }
 
 // Every night before `since` went as planned, and nothing has run from then until `tonight`. For a
 // job that got further than that, or not as far, `done` has the last date that it has covered.
@@ -34,7 +34,8 @@ pub OutageError is Shown {
 // Plans the nights from tonight until every job is back where it would have been, with their
 // ordinary runs too. That can take several, since a missed run still waits for a workday, and an
 // ordinary plan of those nights could put a run ahead of its supplier. Later nights are as usual.
-pub fn catch_up(schedule: Schedule, outage: Outage) -> Plan fails OutageError | NoWorkdayLeft {
+pub fn catch_up(schedule: Schedule, outage: Outage) -> Plan
+    fails OutageError | CalendarExpired | NoWorkdayLeft {
   claim if succeeds { identical(result.schedule, schedule) }
 
   // Each job goes on from the day after the last that it has covered.
@@ -83,6 +84,10 @@ pub fn catch_up(schedule: Schedule, outage: Outage) -> Plan fails OutageError | 
     }
   }
 
+  // These come first, so that a `since` that's after tonight is never blamed on a calendar.
+  schedule.check_valid_on(outage.tonight)
+  if outage.since > outage.tonight { fail OutageError.not_begun }
+
   planned = planned_firsts(schedule, outage.since)
   actual = actual_firsts(schedule, outage, planned)
   check_possible(schedule, outage, actual)
@@ -98,7 +103,7 @@ pub fn catch_up(schedule: Schedule, outage: Outage) -> Plan fails OutageError | 
       Plan.resume(copy schedule, planned, Span { first: outage.since, last: horizon }),
       Plan.resume(copy schedule, actual, Span { first: outage.tonight, last: horizon }),
     ) catch e {
-      // The run that has no workday may only be due after the plans meet, so look less far.
+      // The plans may meet before a calendar ends or the workdays run out, so look less far.
       if step == 1 { fail e }
       step = 1
       continue
@@ -195,10 +200,9 @@ pub spec fn is_possible(schedule: Schedule, outage: Outage, firsts: [Int]) -> Bo
 
 // Refuses what can't have happened, since a mistyped date would otherwise skip or repeat work.
 fn check_possible(schedule: Schedule, outage: Outage, firsts: [Int]) {
-  require firsts.size == schedule.jobs.size
+  require firsts.size == schedule.jobs.size and outage.since <= outage.tonight
   claim succeeds == is_possible(schedule, outage, firsts)
 
-  if outage.since > outage.tonight { fail OutageError.not_begun }
   for name, last in outage.done {
     if schedule.find(name) is none { fail OutageError.unknown_job(name) }
     if last < schedule.start - 1 { fail OutageError.done_before_start(name) }

@@ -1,5 +1,6 @@
 import ./calendars { Calendar }
-import ./helpers { banking, day, insurer, span }
+import ./days { MonthEnd }
+import ./helpers { banking, day, insurer, insurer_through, span }
 import ./jobs { Job }
 import ./model { Sketches, jobs_of }
 
@@ -115,6 +116,41 @@ test "as time ends, a catch-up fails just if a run that's due in it has no night
     expect late.nights.last == nights.last + cycle
     expect listing(late) == listing(resumed).map(line => line.replace("9599-", "9999-"))
   }
+}
+
+// January 31 is a Sunday, so premiums that are missed on the Friday wait for February.
+test "a catch-up is refused just if it would be over after a calendar's last date" {
+  last_date = day("2027-01-31")
+  tonight = each(last_date - 12..last_date + 3)
+  since = tonight - each(0..4)
+  done = each(Map<Text, Day>(), Map<Text, Day>.of_pairs([("close", day("2027-01-05"))]))
+  endless = catch_up(insurer(), Outage { since, tonight, done })
+  schedule = insurer_through("2027-01-31")
+  if endless.nights.last <= last_date {
+    plan = catch_up(schedule, Outage { since, tonight, done })
+    expect plan.nights == endless.nights and plan.runs() == endless.runs()
+  } else {
+    expect catch_up(schedule, Outage { since, tonight, done }) fails CalendarExpired {
+      job: "close",
+      last_date,
+    }
+  }
+}
+
+test "a mistaken outage is blamed on a calendar only if that has ended by tonight" {
+  schedule = insurer_through("2027-01-31")
+  expect catch_up(schedule, outage("2027-02-10", "2027-01-31")) fails :not_begun
+  expect catch_up(schedule, outage("2027-01-29", "2027-01-31", [
+    ("claims", "2027-02-01"),
+  ])) fails :done_in_future("claims")
+  expect catch_up(schedule, outage("2027-02-10", "2027-02-01")) fails CalendarExpired { .. }
+}
+
+test "a catch-up that lasts until time ends isn't refused by a calendar that does too" {
+  calendar = Calendar { valid_through: MonthEnd(days.last_day) }
+  job = Job { name: "a", rule: :daily, calendar, cutoff: :previous_day }
+  done = outage("9999-12-31", "9999-12-31", [("a", "9999-12-31")])
+  expect catch_up(Schedule(day("9999-12-01"), [job]), done).runs().is_empty()
 }
 
 test "progress that can't have happened is refused" {

@@ -3,7 +3,7 @@ pub module
 
 import ./days { Span }
 import ./placing
-import ./schedules { Schedule }
+import ./schedules { CalendarExpired, Schedule }
 import ./tracks { Run, Track }
 
 pub type NoWorkdayLeft = placing.NoWorkdayLeft
@@ -19,6 +19,8 @@ pub type Plan {
     placing.is_complete(@schedule.jobs[id], track, @schedule.suppliers[id], @tracks, @nights.last)
   }
   claim @is_prompt_from(@nights.first)
+  // No plan has a night after the last date of a calendar that a job follows.
+  claim @schedule.is_valid_on(@nights.last)
 
 // From this night on, no run is held longer than its suppliers and its calendar make it.
 pub spec fn Plan.is_prompt_from(self, night: Int) -> Bool {
@@ -33,14 +35,18 @@ pub spec fn Plan.is_ordinary(self) -> Bool {
 }
 
 // Plans these nights, given that all those before them went as planned.
-pub fn Plan.new(take schedule: Schedule, nights: Span) -> Plan fails NoWorkdayLeft {
-  claim if placing.is_open_at_the_end(old schedule) { succeeds }
+pub fn Plan.new(take schedule: Schedule, nights: Span) -> Plan
+    fails CalendarExpired | NoWorkdayLeft {
+  claim (fails CalendarExpired(_)) == not (old schedule).is_valid_on(nights.last)
+  claim if fails CalendarExpired(expired) { (old schedule).expires_as(expired) }
+  claim if fails NoWorkdayLeft(_) { not placing.is_open_at_the_end(old schedule) }
   claim if succeeds {
     identical(result.schedule, old schedule) and result.nights == nights
   }
 
   claim if succeeds { result.is_ordinary() }
 
+  schedule.check_valid_on(nights.last)
   firsts = List.filled(schedule.jobs.size, Int(schedule.start))
   history = Span { first: min(schedule.start, nights.first), last: nights.last }
   Plan { tracks: placing.place_all(schedule, firsts, history), schedule, nights }
@@ -49,7 +55,9 @@ pub fn Plan.new(take schedule: Schedule, nights: Span) -> Plan fails NoWorkdayLe
 // Plans these nights, given that each job has covered just the dates before its one in `firsts`.
 internal fn Plan.resume(take schedule: Schedule, firsts: [Int], nights: Span) -> Plan {
   require firsts.size == schedule.jobs.size
-  claim if placing.is_open_at_the_end(old schedule) { succeeds }
+  claim (fails CalendarExpired(_)) == not (old schedule).is_valid_on(nights.last)
+  claim if fails CalendarExpired(expired) { (old schedule).expires_as(expired) }
+  claim if fails NoWorkdayLeft(_) { not placing.is_open_at_the_end(old schedule) }
   claim if succeeds {
     identical(result.schedule, old schedule) and result.nights == nights
   }
@@ -65,6 +73,7 @@ internal fn Plan.resume(take schedule: Schedule, firsts: [Int], nights: Span) ->
     }
   }
 
+  schedule.check_valid_on(nights.last)
   Plan { tracks: placing.place_all(schedule, firsts, nights), schedule, nights }
 }
 

@@ -1,4 +1,4 @@
-import ./helpers { insurer, span }
+import ./helpers { day, insurer, insurer_through, span }
 
 fn night(date: Str) -> Plan { Plan(insurer(), span(date, date)) }
 
@@ -37,4 +37,22 @@ test "the close waits for each of January's premium runs, and none of February's
 test "nothing runs before the schedule starts, or without jobs" {
   expect night("2026-12-31").runs().is_empty()
   expect Plan(Schedule(0, []), Span { first: 0, last: 9 }).runs().is_empty()
+}
+
+// January 31 is a Sunday. The close isn't due, and the weekend's reserves are held until February.
+test "a plan may go up to a calendar's last date, and no further" {
+  schedule = insurer_through("2027-01-31")
+  nights = span("2027-01-29", "2027-01-31")
+  expect Plan(schedule, nights).runs() == Plan(insurer(), nights).runs()
+  expect Plan(
+    schedule,
+    span(each("2027-01-29", "2027-02-01"), "2027-02-01"),
+  ) fails CalendarExpired { job: "close", last_date: day("2027-01-31") }
+}
+
+test "a calendar that ends before the schedule starts refuses even a night with no runs" {
+  expect Plan(
+    insurer_through("2026-11-30"),
+    span("2026-12-01", "2026-12-01"),
+  ) fails CalendarExpired { .. }
 }

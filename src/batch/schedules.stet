@@ -128,3 +128,39 @@ fn Schedule.add(edit self, take job: Job) {
 }
 
 pub fn Schedule.find(self, name: Str) -> JobId? { @jobs.find_where(job => job.name == name) }
+
+// This night isn't after the last date of any calendar that a job follows.
+pub spec fn Schedule.is_valid_on(self, night: Int) -> Bool {
+  every job in @jobs {
+    if job.calendar.valid_through is some(end) { night <= end.day }
+  }
+}
+
+// `job` follows the calendar that ends first, and `last_date` is when that ends.
+pub data CalendarExpired { job: Text, last_date: Day }
+
+pub CalendarExpired is Shown {
+  fn text(self) -> Text {
+    "{@job} follows a calendar that's only valid through {days.date_of(@last_date)}"
+  }
+}
+
+// The refusal has the earliest last date, and a job whose calendar ends then.
+pub spec fn Schedule.expires_as(self, expired: CalendarExpired) -> Bool {
+  @is_valid_on(expired.last_date) and any job in @jobs {
+    job.name == expired.job
+      and job.calendar.valid_through is some(end)
+      and end.day == expired.last_date
+  }
+}
+
+// Refuses a night that's after the last date of a job's calendar, whether or not that job is due.
+internal fn Schedule.check_valid_on(self, night: Day) fails CalendarExpired {
+  claim succeeds == @is_valid_on(night)
+  claim if fails CalendarExpired(expired) { @expires_as(expired) }
+
+  job = @jobs.min_by(job => job.calendar.valid_through?.day else days.last_day) else return
+  if job.calendar.valid_through is some(end) and night > end.day {
+    fail CalendarExpired { job: job.name, last_date: end.day }
+  }
+}
