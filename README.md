@@ -49,8 +49,8 @@ program keeps no record of what has run, so:
   each job that it affects. Adding a job does that, and a new holiday can: closing a month's last
   workday moves `on workday 1 from end` to the workday before.
 
-The exit code is 1 if the schedule or the outage is refused, 2 for a bad command line or a file that
-can't be read, and 3 if output was lost. A closed pipe ends it by SIGPIPE.
+The exit code is 1 if the schedule, the nights or the outage are refused, 2 for a bad command line or
+a file that can't be read, and 3 if output was lost. A closed pipe ends it by SIGPIPE.
 
 ## The schedule file
 
@@ -64,12 +64,23 @@ comment, and any other is part of its word. So `PAY#1` is a name, and `runs dail
 | `calendar NAME` | Begins a calendar |
 | `workdays mon tue wed thu fri` | The weekdays on which it's open |
 | `holidays 2027-01-01 2027-01-18` | Dates on which it's closed. May be repeated |
+| `valid through 2027-12-31` | Its last date, which has to be a month's last day. Optional |
 | `job NAME` | Begins a job |
 | `runs RULE` | When it's due: `daily`, `every workday`, `every mon thu`, `on day 15`, `on workday 3` or `on workday 1 from end` |
 | `follows CALENDAR` | It only runs on that calendar's workdays. Without this, it can run on any night |
 | `covers through same day` | Where a run's dates end, from the night that it's due. This is the default, and the others are `previous day` and `previous month` |
 | `respects month ends` | A run that would cross a month end is split there |
 | `needs JOB...` | These have to cover a date before this job does. May be repeated |
+
+`plan`, `tonight` and `catch-up` are refused if their last night is after the last date of a calendar
+that any job follows, due or not. A catch-up's last night is the one on which it would be over. Up to
+that date, the line changes no answer. To renew a calendar, add its holidays and move the date on.
+
+    $ tmp/main tonight examples/insurer.schedule --at 2028-01-17T20:00:00-05:00
+    nightly: premiums follows a calendar that's only valid through 2027-12-31
+
+**A calendar without `valid through` has no end.** Once its listed holidays run out, its jobs are
+planned on bank holidays, with no warning.
 
 ## The library
 
@@ -85,6 +96,10 @@ the number that `time.Date.day_number` gives.
 | `outages.catch_up(schedule, outage)` | The plan from tonight until an outage is made up |
 | `plan.runs()`, `plan.waits_for(run)` | A plan's runs in order, and the runs that one waits for |
 | `BusinessClock.date_at(now)` | The business date at a moment |
+
+To give a calendar its last date, write `Calendar { valid_through: MonthEnd(day) }`. `MonthEnd` fails
+with `days.NotMonthEnd` for any other day of a month. A plan or a catch-up that would pass that date
+fails with `schedules.CalendarExpired`, which has the earliest last date and a job that it applies to.
 
 A plan is worked out from the schedule's start. For 1,000 jobs that have run for 20 years, tonight's
 takes about half a second and 300 MB. Checking a schedule takes time by the square of its jobs,

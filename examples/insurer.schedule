@@ -4,6 +4,7 @@ date changes at 06:00 America/New_York
 calendar banking
   workdays mon tue wed thu fri
   holidays 2027-01-01 2027-01-18  # repeat this line for more
+  valid through 2027-12-31  # move this on when the next year's holidays are listed
 
 job premiums
   follows banking

@@ -226,3 +226,94 @@ test "a # begins a comment only where it begins a word" with scenarios {
     ]
   })
 }
+
+// Writes the file `s`. `lines` end the banking calendar, from line 5 on, and `more` ends the file.
+fn write_banking(lines: Str, more: Str = "") {
+  write_file(
+    "s",
+    """
+      start 2027-01-01
+      date changes at 06:00 America/New_York
+      calendar banking
+        workdays mon tue wed thu fri
+        {lines}
+      job premiums
+        follows banking
+        runs every workday
+        respects month ends
+      job claims
+        runs daily
+      {more}
+      """,
+  )
+}
+
+fn expires(last_date: Str) -> CommandResult {
+  refuses(1, "premiums follows a calendar that's only valid through {last_date}")
+}
+
+test "a plan goes up to a calendar's last date, though runs are held past it" with scenarios {
+  with_tool(() => {
+    write_banking(
+      "holidays 2027-01-01 2027-01-18 2027-02-15\nvalid through 2027-01-31\n"
+        + "calendar old\nvalid through 2026-12-31\nworkdays mon",
+      "job reserves\nruns daily\nneeds premiums claims",
+    )
+
+    expect run_command("plan s --from 2027-01-29 --through 2027-01-31") == prints("""
+      2027-01-29 premiums 2027-01-29
+      2027-01-29 claims 2027-01-29
+      2027-01-29 reserves 2027-01-29
+        after premiums 2027-01-29 on 2027-01-29
+        after claims 2027-01-29 on 2027-01-29
+      2027-01-30 claims 2027-01-30
+      2027-01-31 claims 2027-01-31
+      """)
+
+    expect run_command("plan s --from 2027-01-29 --through 2027-02-01") == expires("2027-01-31")
+  })
+}
+
+test "tonight is refused once the business date is past a calendar's last" with scenarios {
+  with_tool(() => {
+    write_banking("holidays 2027-01-01 2027-01-18\nvalid through 2027-12-31")
+    expect run_command("tonight s --at 2028-01-01T05:59:00-05:00")
+      == prints("2027-12-31 premiums 2027-12-31\n2027-12-31 claims 2027-12-31")
+
+    expect run_command("tonight s --at 2028-01-01T06:00:00-05:00") == expires("2027-12-31")
+    expect run_command("tonight insurer --at 2028-01-17T20:00:00-05:00") == expires("2027-12-31")
+  })
+}
+
+test "a catch-up may be over on a calendar's last date, but not after it" with scenarios {
+  with_tool(() => {
+    command = "catch-up s --since 2027-05-28 --at 2027-05-29T20:00:00-04:00"
+    write_banking("holidays 2027-01-01\nvalid through 2027-05-31")
+    result = run_command(command)
+    expect result.exit_code == 0
+    expect result.stderr == "nightly: back on plan after the night of 2027-05-31\n"
+    expect result.stdout.lines() == [
+      "2027-05-29 claims 2027-05-28 (due 2027-05-28)",
+      "2027-05-29 claims 2027-05-29",
+      "2027-05-30 claims 2027-05-30",
+      "2027-05-31 premiums 2027-05-28 (due 2027-05-28)",
+      "2027-05-31 premiums 2027-05-29..2027-05-31",
+      "2027-05-31 claims 2027-05-31",
+    ]
+
+    write_banking("holidays 2027-01-01 2027-05-31\nvalid through 2027-05-31")
+    expect run_command(command) == expires("2027-05-31")
+  })
+}
+
+test "a wrong date in a calendar exits with 1, and gives its line" with scenarios {
+  with_tool(() => {
+    write_banking("holidays 2027-01-01\nvalid through 2028-02-28")
+    expect run_command("plan s --from 2027-01-04 --through 2027-01-04")
+      == refuses(1, "line 6: 2028-02-28 isn't the last day of a month")
+
+    write_banking("holidays 2027-01-01#note 2027-01-18")
+    expect run_command("plan s --from 2027-01-18 --through 2027-01-18")
+      == refuses(1, "line 5: 2027-01-01#note isn't a date, as in 2027-01-31")
+  })
+}

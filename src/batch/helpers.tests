@@ -16,6 +16,7 @@ pub fn banking() -> Calendar {
   Calendar {
     weekdays: [:mon, :tue, :wed, :thu, :fri],
     holidays: Set.of([day("2027-01-01"), day("2027-01-18")]),
+    valid_through: MonthEnd(day("2027-12-31")),
   }
 }
 
@@ -35,7 +36,7 @@ pub fn insurer() -> Schedule {
   ])
 }
 
-// The insurer, with a last date for the calendar of its close alone.
+// The insurer, with another last date for the calendar of its close alone.
 pub fn insurer_through(last_date: Str) -> Schedule {
   var listed = insurer().jobs
   listed[3].calendar.valid_through = MonthEnd(day(last_date))

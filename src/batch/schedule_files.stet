@@ -5,7 +5,7 @@ import time
 import tzdata
 import ./calendars { Calendar, Weekday, Weekdays }
 import ./clocks { BusinessClock }
-import ./days { Day }
+import ./days { Day, MonthEnd }
 import ./jobs { Cutoff, Job }
 import ./rules { Nth, Rule }
 import ./schedules { Schedule, ScheduleError }
@@ -121,18 +121,22 @@ fn parse_name(heading: Line) -> Text {
 }
 
 fn parse_calendar(heading: Line, lines: [Line]) -> Calendar {
-  var weekdays: Weekdays? = none, holidays = Set<Day>()
+  var weekdays: Weekdays? = none, holidays = Set<Day>(), valid_through: MonthEnd? = none
   for line in lines {
     match line.words {
       ["workdays", ..] => set_once(edit weekdays, parse_weekdays(line.words[1..], line), line)
       ["holidays", _, ..] => for date in line.words[1..] { holidays.add(parse_day(date, line)) }
-      else => fail line.error("in a calendar, expected `workdays WEEKDAY...` or `holidays DATE...`")
+      ["valid", "through", date] => set_once(edit valid_through, parse_month_end(date, line), line)
+      else => fail line.error(
+        "in a calendar, expected `workdays WEEKDAY...`, `holidays DATE...` or `valid through DATE`"
+      )
     }
   }
 
   Calendar {
     weekdays: weekdays else fail heading.error("this calendar needs a `workdays` line"),
     holidays,
+    valid_through,
   }
 }
 
@@ -213,6 +217,11 @@ fn parse_nth(word: Str, line: Line) -> Nth {
 fn parse_day(word: Str, line: Line) -> Day {
   date = time.Date.parse(word) else fail line.error("{word} isn't a date, as in 2027-01-31")
   date.day_number()
+}
+
+fn parse_month_end(word: Str, line: Line) -> MonthEnd {
+  last_date = parse_day(word, line)
+  MonthEnd(last_date) catch e { fail line.error("{e}") }
 }
 
 fn set_once<T: Owned>(edit setting: T?, take value: T, line: Line) {

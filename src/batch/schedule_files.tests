@@ -51,6 +51,7 @@ fn job_section(listed: Job) -> Text {
 
 fn calendar_section(name: Str, calendar: Calendar) -> Text {
   var text = "calendar {name}\nworkdays {names_of(calendar.weekdays)}\n"
+  if calendar.valid_through is some(end) { text.add("valid through {days.date_of(end.day)}\n") }
   for line in calendar.holidays.keys().chunks(3) {
     text.add("holidays {line.map(holiday => "{days.date_of(holiday)}").join(" ")}\n")
   }
@@ -62,8 +63,15 @@ test "any schedule reads back as it was written, with each job on its own calend
   sketches: Sketches,
   start: Day,
   calendars_first: Bool,
+  last_months: [Day?; 5],
 ) {
-  listed = jobs_of(sketches)
+  var listed = jobs_of(sketches)
+  for i, edit each_job in listed {
+    if last_months[i] is some(date) {
+      each_job.calendar.valid_through = MonthEnd(days.month_of(date).last)
+    }
+  }
+
   var sections = listed.map(job_section)
   for each_job in listed {
     sections.insert(
@@ -193,6 +201,22 @@ test "a mistake in a calendar is refused" {
   expect refusal("{top}calendar c\nruns daily").starts_with("line 4: in a calendar, expected")
   expect refusal("{top}calendar c\nworkdays mon\ncalendar c")
     == "line 5: there are two calendars named c"
+}
+
+test "a mistake in a last date is refused, even in a calendar that no job follows" {
+  head = "{top}calendar c\nworkdays mon\n"
+  expect refusal("{head}valid through 2028-02-29") == "accepted"
+  expect refusal("{head}valid through 2028-02-28")
+    == "line 5: 2028-02-28 isn't the last day of a month"
+  expect refusal("{head}valid through 2027-02-29")
+    == "line 5: 2027-02-29 isn't a date, as in 2027-01-31"
+  expect refusal("{head}valid through 2027-12-31\nvalid through 2027-12-31")
+    == "line 6: `valid` was already given"
+  for line in ["valid through", "valid 2027-12-31", "valid through 2027-12-31 2028-12-31"] {
+    expect refusal("{head}{line}").starts_with("line 5: in a calendar, expected")
+  }
+
+  expect refusal("{head}job a\nvalid through 2027-12-31").starts_with("line 6: in a job, expected")
 }
 
 test "a mistake in a job is refused" {
