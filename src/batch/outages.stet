@@ -51,17 +51,32 @@ pub fn catch_up(schedule: Schedule, outage: Outage) -> Plan
     }
   }
 
-  // What can't have happened is refused, and nothing else is.
+  // What can't have happened is refused, and nothing else is, unless a calendar ends too soon.
   claim if succeeds {
     is_possible(schedule, outage, result.tracks.map(track => track.first))
   }
 
-  claim if placing.is_open_at_the_end(schedule) {
-    succeeds == is_possible(
-      schedule,
-      outage,
-      actual_firsts(schedule, outage, planned_firsts(schedule, outage.since)),
-    )
+  claim if placing.is_open_at_the_end(schedule) and not (fails CalendarExpired(_)) {
+    succeeds
+      == (outage.since <= outage.tonight
+        and is_possible(
+          schedule,
+          outage,
+          actual_firsts(schedule, outage, planned_firsts(schedule, outage.since)),
+        ))
+  }
+
+  // A calendar only refuses it if it wouldn't be over by the earliest last date.
+  claim if fails CalendarExpired(expired) {
+    schedule.expires_as(expired)
+      and expired.last_date < days.last_day
+      and (expired.last_date < outage.tonight
+        or lasts_past(
+          schedule,
+          actual_firsts(schedule, outage, planned_firsts(schedule, outage.since)),
+          outage.tonight,
+          expired.last_date,
+        ))
   }
 
   // Nothing is put on a night that has passed.
@@ -96,6 +111,7 @@ pub fn catch_up(schedule: Schedule, outage: Outage) -> Plan
   var next = outage.tonight, step = 1
   loop {
     invariant outage.tonight <= next <= days.last_day and step >= 1
+    invariant lasts_past(schedule, actual, outage.tonight, next - 1)
     decreases 2 * (days.last_day - next) + Int(step > 1)
 
     horizon = min(next + step - 1, days.last_day)
@@ -120,6 +136,7 @@ pub fn catch_up(schedule: Schedule, outage: Outage) -> Plan
       return resumed
     }
 
+    proof goes_on(resumed, usual, actual)
     next = horizon + 1
     step *= 2
   }
@@ -150,6 +167,29 @@ pub spec fn is_usual(plan: Plan, schedule: Schedule, night: Int) -> Bool {
   plan.is_ordinary() and identical(plan.schedule, schedule) and night <= plan.nights.last
 }
 
+// The plan begins tonight, with each job at its date in `firsts`.
+spec fn resumes(plan: Plan, schedule: Schedule, firsts: [Int], tonight: Int) -> Bool {
+  identical(plan.schedule, schedule)
+    and plan.nights.first == tonight
+    and stands_at(plan, firsts, tonight)
+}
+
+// The plan's last night leaves some job where no ordinary plan has it.
+spec fn is_off_plan(plan: Plan) -> Bool {
+  every ordinary: Plan {
+    if is_usual(ordinary, plan.schedule, plan.nights.last) {
+      not progress.agree(plan, ordinary, plan.nights.last)
+    }
+  }
+}
+
+// A catch-up that begins tonight from `firsts` isn't over on any night up to this one.
+spec fn lasts_past(schedule: Schedule, firsts: [Int], tonight: Int, night: Int) -> Bool {
+  every plan: Plan {
+    if resumes(plan, schedule, firsts, tonight) and plan.nights.last <= night { is_off_plan(plan) }
+  }
+}
+
 // Each job has covered just the dates before its one in `firsts` when this night begins.
 spec fn stands_at(plan: Plan, firsts: [Int], night: Int) -> Bool {
   firsts.size == plan.tracks.size and every id, track in plan.tracks {
@@ -159,7 +199,8 @@ spec fn stands_at(plan: Plan, firsts: [Int], night: Int) -> Bool {
 
 // Returns each job's first uncovered date, if every night before this one went as planned.
 fn planned_firsts(schedule: Schedule, night: Day) -> List<Int> {
-  claim if placing.is_open_at_the_end(schedule) { succeeds }
+  claim (fails CalendarExpired(_)) == not schedule.is_valid_on(night)
+  claim if fails NoWorkdayLeft(_) { not placing.is_open_at_the_end(schedule) }
   claim if succeeds { result.size == schedule.jobs.size }
   claim if succeeds {
     every ordinary: Plan {
@@ -274,5 +315,33 @@ proof fn stands_in(plan: Plan, resumed: Plan, usual: Plan) {
       progress.go_on_agreeing(plan, resumed, plan.nights.first, night)
       progress.go_on_agreeing(usual, ordinary, usual.nights.first, night)
     }
+  }
+}
+
+// If the search's two plans haven't met, nor would any others that begin as they do.
+proof fn goes_on(resumed: Plan, usual: Plan, firsts: [Int]) {
+  require identical(resumed.schedule, usual.schedule)
+  require usual.nights.first <= resumed.nights.first and usual.nights.last == resumed.nights.last
+  require stands_at(resumed, firsts, resumed.nights.first)
+  require every ordinary: Plan {
+    if is_usual(ordinary, usual.schedule, usual.nights.first) {
+      progress.agree(usual, ordinary, usual.nights.first - 1)
+    }
+  }
+
+  require every night in resumed.nights.first..resumed.nights.last + 1 {
+    not progress.agree(resumed, usual, night)
+  }
+
+  claim lasts_past(resumed.schedule, firsts, resumed.nights.first, resumed.nights.last)
+
+  prove every plan: Plan {
+    if resumes(plan, resumed.schedule, firsts, resumed.nights.first)
+        and plan.nights.last <= resumed.nights.last {
+      is_off_plan(plan)
+    }
+  } by {
+    prove progress.agree(plan, resumed, plan.nights.first - 1)
+    stands_in(plan, resumed, usual)
   }
 }
