@@ -1,9 +1,11 @@
 // Proves how far a plan has got after each night, and that plans for different nights fit together.
 // Nothing here runs.
+import ./calendars
 import ./days
 import ./jobs
 import ./placing
 import ./plans { Plan }
+import ./rules
 import ./tracks { Run }
 
 // A run that has `day` is due by this night, the job's calendar is open, and its suppliers have
@@ -69,12 +71,13 @@ spec fn agree_on(a: Plan, b: Plan, count: Int, night: Int) -> Bool {
 
 // When this night is over, each job has covered the same dates in both plans.
 pub spec fn agree(a: Plan, b: Plan, night: Int) -> Bool {
-  identical(a.schedule, b.schedule) and agree_on(a, b, a.tracks.size, night)
+  a.schedule.is_like(b.schedule) and agree_on(a, b, a.tracks.size, night)
 }
 
-// Whichever nights are asked for, ordinary plans cover each date on the same night.
+// Whichever nights are asked for, and whatever the calendars' last dates are, ordinary plans cover
+// each date on the same night.
 pub proof fn ordinary_plans_agree(a: Plan, b: Plan, night: Int) {
-  require a.is_ordinary() and b.is_ordinary() and identical(a.schedule, b.schedule)
+  require a.is_ordinary() and b.is_ordinary() and a.schedule.is_like(b.schedule)
   require night <= min(a.nights.last, b.nights.last)
   claim agree(a, b, night)
 
@@ -192,7 +195,13 @@ proof fn keeps_up(a: Plan, b: Plan, id: Size, day: Int, night: Int) {
     keeps_up(a, b, id, day - 1, night)
     covers_only_what_it_can(a, id, day, night)
 
-    // The job has the same rule, calendar and inputs in both plans.
+    // The job has the same due nights, workdays and inputs in both plans.
+    (job, other) = (a.schedule.jobs[id], b.schedule.jobs[id])
+    calendars.same_workdays(job.calendar, other.calendar, night, night)
+    prove every due in day..night + 1 { job.asks_for(day, due) == other.asks_for(day, due) } by {
+      rules.same_due_nights(job.rule, job.calendar, other.calendar, due)
+    }
+
     prove can_cover(b, id, day, night)
     covers_all_it_can(b, id, day, night)
   }

@@ -136,6 +136,14 @@ pub spec fn Schedule.is_valid_on(self, night: Int) -> Bool {
   }
 }
 
+// The schedules are the same, apart from their calendars' last dates.
+pub spec fn Schedule.is_like(self, other: Schedule) -> Bool {
+  @start == other.start and @suppliers == other.suppliers and every id, job in @jobs {
+    job.calendar.is_like(other.jobs[id].calendar)
+      and identical(other.jobs[id], Job { ..job, calendar: other.jobs[id].calendar })
+  }
+}
+
 // `job` follows the calendar that ends first, and `last_date` is when that ends.
 pub data CalendarExpired { job: Text, last_date: Day }
 
