@@ -43,16 +43,6 @@ pub spec fn Calendar.is_like(self, other: Calendar) -> Bool {
   identical(other, Calendar { ..self, valid_through: other.valid_through })
 }
 
-// A last date makes no difference to which dates are workdays, even after it.
-pub proof fn same_workdays(a: Calendar, b: Calendar, first: Int, end: Int) {
-  require a.is_like(b)
-  decreases end - first
-  claim every day: Int { a.is_open(day) == b.is_open(day) }
-  claim a.open_days(first, end) == b.open_days(first, end)
-
-  if first < end { same_workdays(a, b, first, end - 1) }
-}
-
 pub fn Calendar.is_workday(self, day: Day) -> Bool {
   claim result == @is_open(day)
 

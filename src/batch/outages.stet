@@ -341,7 +341,6 @@ proof fn goes_on(resumed: Plan, usual: Plan, firsts: [Int]) {
       is_off_plan(plan)
     }
   } by {
-    prove progress.agree(plan, resumed, plan.nights.first - 1)
     stands_in(plan, resumed, usual)
   }
 }

@@ -1,11 +1,9 @@
 // Proves how far a plan has got after each night, and that plans for different nights fit together.
 // Nothing here runs.
-import ./calendars
 import ./days
 import ./jobs
 import ./placing
 import ./plans { Plan }
-import ./rules
 import ./tracks { Run }
 
 // A run that has `day` is due by this night, the job's calendar is open, and its suppliers have
@@ -168,6 +166,8 @@ proof fn agree_tonight(a: Plan, b: Plan, count: Size, night: Int) {
   if count > 0 {
     id = count - 1
     agree_tonight(a, b, id, night)
+
+    // Whatever `a` has covered, so has `b`.
     prove every day: Int {
       if a.tracks[id].has_covered(day, night) { b.tracks[id].has_covered(day, night) }
     } by {
@@ -196,12 +196,6 @@ proof fn keeps_up(a: Plan, b: Plan, id: Size, day: Int, night: Int) {
     covers_only_what_it_can(a, id, day, night)
 
     // The job has the same due nights, workdays and inputs in both plans.
-    (job, other) = (a.schedule.jobs[id], b.schedule.jobs[id])
-    calendars.same_workdays(job.calendar, other.calendar, night, night)
-    prove every due in day..night + 1 { job.asks_for(day, due) == other.asks_for(day, due) } by {
-      rules.same_due_nights(job.rule, job.calendar, other.calendar, due)
-    }
-
     prove can_cover(b, id, day, night)
     covers_all_it_can(b, id, day, night)
   }

@@ -42,15 +42,6 @@ pub spec fn Rule.is_due(self, calendar: Calendar, night: Int) -> Bool {
   }
 }
 
-// A calendar's last date makes no difference to when a rule is due.
-pub proof fn same_due_nights(rule: Rule, a: Calendar, b: Calendar, night: Int) {
-  require a.is_like(b)
-  claim rule.is_due(a, night) == rule.is_due(b, night)
-
-  calendars.same_workdays(a, b, days.month_start(night), days.month_end(night) + 1)
-  calendars.same_workdays(a, b, days.month_start(night), night)
-}
-
 // `nights` is those in `first..end` on which the rule is due, in order.
 pub spec fn Rule.are_due_nights(
   self,
