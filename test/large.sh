@@ -33,6 +33,17 @@ grep -v '^ ' out | cut -d ' ' -f 2,3 | sort > out.runs
 grep -v '^ ' planned | cut -d ' ' -f 2,3 | sort > planned.runs
 cmp planned.runs out.runs
 
+# A last date changes nothing up to it, and refuses a catch-up that would be over after it.
+sed '/^workdays/a\
+valid through 2027-02-28' large > ending
+"$PROGRAM" catch-up ending --since 2027-01-04 --at 2027-02-06T20:00:00-05:00 2> err | cmp out -
+status=0
+"$PROGRAM" catch-up ending --since 2027-01-04 --at 2027-02-27T20:00:00-05:00 > out 2> err || status=$?
+expect_equal "the exit code" 1 "$status"
+expect_equal "the runs" "" "$(cat out)"
+expect_equal "the refusal" \
+  "nightly: premiums1 follows a calendar that's only valid through 2027-02-28" "$(cat err)"
+
 cat > forever <<'END'
 start 0000-01-01
 date changes at 00:00 UTC
