@@ -127,6 +127,7 @@ that return. Indexes and arithmetic that aren't proved safe are checked at run t
   It's linked to a run for each date that it needs, unless that was done before a catch-up began,
   and to no other runs.
 - A run goes on a workday of its calendar, no sooner than it's due, and covers no later date.
+- None of its nights is after the last date of a calendar that a job follows.
 
 **Proved of plans together**
 - Ordinary plans begin each job at the start, and cover each date on the same night, whichever
@@ -139,8 +140,16 @@ that return. Indexes and arithmetic that aren't proved safe are checked at run t
   and the schedule to stay the same.
 - An outage is refused if it begins after tonight, names an unknown job, or has a job done to before
   the eve of the start, to after tonight or past a supplier. If every job may run on Friday,
-  December 31, 9999, no other outage is refused and no plan fails. For other calendars, it's only
-  tested that they fail just when the workdays run out at the end of 9999.
+  December 31, 9999, nothing else refuses an outage or a plan, apart from a calendar's last date. For
+  other calendars, it's only tested that they fail just when the workdays run out at the end of 9999.
+
+**Proved of last dates**
+- A last date is a month's last day, and `MonthEnd` accepts every such day.
+- It refuses a plan just when the plan's last night is after it. It refuses a catch-up only if no
+  night up to that date would end it. The failure has the earliest last date, and a job whose
+  calendar ends then.
+- Ordinary plans cover each date on the same night, whatever the last dates are, or with none. All
+  that's proved above of runs and links holds whatever they are, too.
 
 **Proved of the business date**
 - It's the last date that has begun, and it never goes backward, in any time zone.
@@ -151,6 +160,8 @@ that return. Indexes and arithmetic that aren't proved safe are checked at run t
 - That a sound list of jobs is accepted, and the order of a night's jobs where neither needs the
   other. These are compared with a model that lives through each night of generated schedules and
   outages, as are the runs, the links and the night on which a catch-up is over.
+- That a plan or a catch-up that's accepted is the very same list with last dates as without them,
+  run for run and link for link. That's compared on the same generated schedules and outages.
 - That no link is listed twice, and that a link in a plan after a catch-up ends on the same date as
   a run that was really made. What's proved of links is about one plan's own runs.
 - Reading the file, by examples and by reading back generated schedules. That includes that a name
