@@ -39,8 +39,8 @@ None.
 - A calendar may have one last date, which has to be a month's last day. Without one it has no end.
   Holidays after it are accepted, and a calendar that no job follows stops nothing.
 - A plan is refused if its last night is after the last date of a calendar that a job follows, even
-  if that job isn't due. So is a catch-up that would be over after it. The refusal gives the earliest
-  such date, and names a job that follows that calendar.
+  if that job isn't due. So is a catch-up that would be over after it. The refusal gives the
+  earliest such date, and names a job that follows that calendar.
 - If tonight is already after such a date, a catch-up is refused for that, whatever else is wrong.
 - A business date begins on its own calendar date. With a change at 18:00, Monday lasts from Monday
   18:00 to Tuesday 18:00.
@@ -50,9 +50,10 @@ None.
   it, it changes the first time. The command's time zones are those built into it.
 - If an option other than `--done` is given twice, the last one counts.
 - A catch-up is refused if it begins after tonight, or if a job is said to have covered a date after
-  tonight or one that its supplier hasn't. A job that has done nothing is done to the eve of the start.
-- A catch-up run waits for a workday like any other. Missed runs aren't merged, so each has the dates
-  that it would have had.
+  tonight or one that its supplier hasn't. A job that has done nothing is done to the eve of the
+  start.
+- A catch-up run waits for a workday like any other. Missed runs aren't merged, so each has the
+  dates that it would have had.
 - A catch-up ends for all jobs at once. A monthly job that's ahead of its plan keeps it going until
   that job's next run, even for weeks.
 - A catch-up doesn't link a run to runs that were made before it.

@@ -49,8 +49,8 @@ program keeps no record of what has run, so:
   each job that it affects. Adding a job does that, and a new holiday can: closing a month's last
   workday moves `on workday 1 from end` to the workday before.
 
-The exit code is 1 if the schedule, the nights or the outage are refused, 2 for a bad command line or
-a file that can't be read, and 3 if output was lost. A closed pipe ends it by SIGPIPE.
+The exit code is 1 if the schedule, the nights or the outage are refused, 2 for a bad command line
+or a file that can't be read, and 3 if output was lost. A closed pipe ends it by SIGPIPE.
 
 ## The schedule file
 
@@ -72,9 +72,10 @@ comment, and any other is part of its word. So `PAY#1` is a name, and `runs dail
 | `respects month ends` | A run that would cross a month end is split there |
 | `needs JOB...` | These have to cover a date before this job does. May be repeated |
 
-`plan`, `tonight` and `catch-up` are refused if their last night is after the last date of a calendar
-that any job follows, due or not. A catch-up's last night is the one on which it would be over. Up to
-that date, the line changes no answer. To renew a calendar, add its holidays and move the date on.
+`plan`, `tonight` and `catch-up` are refused if their last night is after the last date of a
+calendar that any job follows, due or not. A catch-up's last night is the one on which it would be
+over. Up to that date, the line changes no answer. To renew a calendar, add its holidays and move
+the date on.
 
     $ tmp/main tonight examples/insurer.schedule --at 2028-01-17T20:00:00-05:00
     nightly: premiums follows a calendar that's only valid through 2027-12-31
@@ -97,9 +98,10 @@ the number that `time.Date.day_number` gives.
 | `plan.runs()`, `plan.waits_for(run)` | A plan's runs in order, and the runs that one waits for |
 | `BusinessClock.date_at(now)` | The business date at a moment |
 
-To give a calendar its last date, write `Calendar { valid_through: MonthEnd(day) }`. `MonthEnd` fails
-with `days.NotMonthEnd` for any other day of a month. A plan or a catch-up that would pass that date
-fails with `schedules.CalendarExpired`, which has the earliest last date and a job that it applies to.
+To give a calendar its last date, write `Calendar { valid_through: MonthEnd(day) }`. `MonthEnd`
+fails with `days.NotMonthEnd` for any other day of a month. A plan or a catch-up that would pass
+that date fails with `schedules.CalendarExpired`, which has the earliest last date and a job that it
+applies to.
 
 A plan is worked out from the schedule's start. For 1,000 jobs that have run for 20 years, tonight's
 takes about half a second and 300 MB. Checking a schedule takes time by the square of its jobs,
@@ -140,8 +142,9 @@ that return. Indexes and arithmetic that aren't proved safe are checked at run t
   and the schedule to stay the same.
 - An outage is refused if it begins after tonight, names an unknown job, or has a job done to before
   the eve of the start, to after tonight or past a supplier. If every job may run on Friday,
-  December 31, 9999, nothing else refuses an outage or a plan, apart from a calendar's last date. For
-  other calendars, it's only tested that they fail just when the workdays run out at the end of 9999.
+  December 31, 9999, nothing else refuses an outage or a plan, apart from a calendar's last date.
+  For other calendars, it's only tested that they fail just when the workdays run out at the end of
+  9999.
 
 **Proved of last dates**
 - A last date is a month's last day, and `MonthEnd` accepts every such day.
