@@ -1,7 +1,11 @@
 # Notes
 
 ## Open questions about the spec
-None.
+- May `start` be edited once there's a record? The ticket only protects edits to jobs and calendars.
+  For now a line is refused if it's `covered` to before the eve of the start, as `--done` is, or if
+  it's a job's first and its run doesn't begin on the start. So moving `start` can spoil a record.
+- Should `finished` refuse a night after its calendar's last date? The ticket doesn't list that, so
+  for now it goes by the weekdays and holidays that the calendar has.
 
 ## Rules that must always hold
 1. Each job's runs cover every date exactly once, weekends and holidays included.
@@ -14,6 +18,14 @@ None.
 8. A name is read whole, and a job waits for every supplier that its `needs` lines name.
 9. No plan or catch-up has a night after the last date of a calendar that a job follows.
 10. A calendar's last date can only refuse an answer. It never moves, cuts or drops a run or a link.
+11. `finished` never lets a job repeat or skip a date, or get ahead of a supplier.
+12. What `tonight --record` lists can always be recorded in that order, and a recorded date is never
+    listed to run again.
+13. A run that `finished` accepted is never lost, and none is half recorded, even if many jobs finish
+    at once or the machine crashes.
+14. Editing jobs or calendars never spoils a record. Rules 2 to 4 judge a run when it's planned or
+    recorded, and never again.
+15. A refusal lists nothing, and leaves the record as it was.
 
 ## Other rules that a user would notice
 - A run that's due before its supplier has run is held, and isn't cut short. It keeps its dates, and
@@ -41,7 +53,8 @@ None.
 - A plan is refused if its last night is after the last date of a calendar that a job follows, even
   if that job isn't due. So is a catch-up that would be over after it. The refusal gives the
   earliest such date, and names a job that follows that calendar.
-- If tonight is already after such a date, a catch-up is refused for that, whatever else is wrong.
+- If tonight is already after such a date, a catch-up is refused for that, whatever else is wrong
+  with the outage. A record is read first, though, so a bad line of it is reported first.
 - A business date begins on its own calendar date. With a change at 18:00, Monday lasts from Monday
   18:00 to Tuesday 18:00.
 - `tonight` never lists the runs of a business date that the clocks skip, so they take a catch-up.
@@ -51,13 +64,26 @@ None.
 - If an option other than `--done` is given twice, the last one counts.
 - A catch-up is refused if it begins after tonight, or if a job is said to have covered a date after
   tonight or one that its supplier hasn't. A job that has done nothing is done to the eve of the
-  start.
+  start. With a record, a job that's ahead of a supplier isn't refused, and waits for it.
 - A catch-up run waits for a workday like any other. Missed runs aren't merged, so each has the
   dates that it would have had.
 - A catch-up ends for all jobs at once. A monthly job that's ahead of its plan keeps it going until
   that job's next run, even for weeks.
-- A catch-up doesn't link a run to runs that were made before it.
-- After a catch-up, links show runs as they were planned, and not as they went. A run that stopped
-  partway is named by all its dates.
+- A catch-up only links a run to runs that were made before it if a record has them. Links go in the
+  order of `needs`, and then of their dates.
+- Without a record, links after a catch-up show runs as they were planned, and not as they went. A
+  run that stopped partway is named by all its dates.
 - Dates run from the year 0 to 9999. A plan fails if a run that's due by its last night has no
   workday left in that time. So does a catch-up, also if the ordinary plan of its nights has one.
+- A record's line goes past tonight if its night or any of its dates does. `covered` to the eve of
+  the start covers no date, so it never does.
+- A line that was written by hand may have a night before its dates, or before the job's last run.
+  It's taken as it is. A job's previous run is the one on its last line.
+- A removed job's lines still have to be well formed. `finished` refuses that job even on a retry.
+- `begin-record` doesn't read the clock. It's refused if a plan of the night before `--since` is. A
+  job that had done nothing is `covered` to the eve of the start, or has no line if that's before
+  the year 0.
+- `finished` keeps the record's text as it is, and ends its last line if that has no line break.
+- A NIGHT or DATES on the command line that can't be read exits with 2, as does a record that can't
+  be read or isn't UTF-8. `2027-01-09..2027-01-09` is the same as `2027-01-09`.
+- After an exit with 3, the record has the whole line or none of it, so the command can be repeated.
