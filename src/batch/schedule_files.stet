@@ -6,34 +6,20 @@ import tzdata
 import ./calendars { Calendar, Weekday, Weekdays }
 import ./clocks { BusinessClock }
 import ./days { Day, MonthEnd }
+import ./file_lines { Line, parse_day }
 import ./jobs { Cutoff, Job }
 import ./rules { Nth, Rule }
 import ./schedules { Schedule, ScheduleError }
 
 pub data ScheduleFile { schedule: Schedule, clock: BusinessClock }
 
-pub data ParseError { line_number: Int?, message: Text }
-
-pub ParseError is Shown {
-  fn text(self) -> Text {
-    if @line_number is some(number) { "line {number}: {@message}" } else { @message }
-  }
-}
-
-type Line { number: Int, words: List<Str> }
-
-fn Line.error(self, message: Str) -> ParseError { ParseError { line_number: @number, message } }
+pub type ParseError = file_lines.ParseError
 
 // A ScheduleError means that the file was understood, but that the jobs' needs can't be met.
 pub fn parse(text: Str) -> ScheduleFile fails ParseError | ScheduleError {
   var top = List<Line>(), sections = List<List<Line>>()
-  for index, raw in text.trim_prefix("\u{feff}").lines() {
-    (content, comment) = cut_comment(raw)
-    line = Line { number: index + 1, words: content.words().list() }
-    if hides_a_line(comment) {
-      fail line.error("this comment has a line break in it that isn't LF or CR LF")
-    }
-
+  for index, raw in file_lines.split(text) {
+    line = Line(index + 1, raw)
     match line.words {
       [] => {}
       ["calendar" | "job", ..] => sections.push([line])
@@ -63,30 +49,6 @@ pub fn parse(text: Str) -> ScheduleFile fails ParseError | ScheduleError {
     .map(section => parse_job(section[0], section[1..], named))
 
   ScheduleFile { schedule: Schedule(start, listed), clock }
-}
-
-// Splits a line at the first # that begins a word. Any other # is part of its word, as in PAY#1.
-fn cut_comment(raw: Str) -> (Str, Str) {
-  for at, byte in raw.bytes {
-    if byte == '#' and (at == 0 or raw[at - 1].is_space()) { return (raw[..at], raw[at..]) }
-  }
-
-  (raw, "")
-}
-
-// Some editors begin a new line at these characters too. What follows one would look like a line of
-// its own, such as a `needs`, and yet be ignored.
-fn hides_a_line(comment: Str) -> Bool {
-  var is_broken = false
-  for c in comment.chars {
-    if c is '\r' | '\u{b}' | '\u{c}' | '\u{85}' | '\u{2028}' | '\u{2029}' {
-      is_broken = true
-    } else if is_broken and not c.is_space() {
-      return true
-    }
-  }
-
-  false
 }
 
 fn parse_top(lines: [Line]) -> (Day, BusinessClock) {
@@ -212,11 +174,6 @@ fn parse_weekdays(words: [Str], line: Line) -> Weekdays {
 fn parse_nth(word: Str, line: Line) -> Nth {
   if word.parse_digits(10) is some(number) and Nth.of(number) is some(nth) { return nth }
   fail line.error("{word} isn't a number from 1 to 31")
-}
-
-fn parse_day(word: Str, line: Line) -> Day {
-  date = time.Date.parse(word) else fail line.error("{word} isn't a date, as in 2027-01-31")
-  date.day_number()
 }
 
 fn parse_month_end(word: Str, line: Line) -> MonthEnd {
