@@ -68,6 +68,17 @@ pub Span is Shown {
   }
 }
 
+pub Span is FromText {
+  misfit = "must be a date or a span, such as 2027-01-09..2027-01-11"
+
+  fn read(text: Str) -> Span? {
+    (before, after) = text.cut_text("..")
+    first = (try time.Date.parse(before)).day_number()
+    last = if after is some(date) { (try time.Date.parse(date)).day_number() } else { first }
+    if first <= last { Span { first, last } } else { none }
+  }
+}
+
 // Returns the whole month that `day` is in.
 pub fn month_of(day: Day) -> Span {
   claim result.first == month_start(day) and result.last == month_end(day)

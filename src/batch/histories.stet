@@ -1,0 +1,25 @@
+// What one job has really done.
+pub module
+
+import ./tracks { Run }
+
+// The runs that covered the dates in `first..end`. Earlier dates were covered before the record
+// began. Unlike a track's, its nights may be in any order, since old runs aren't judged again. A
+// record doesn't say when a run was due, so each one's `due` is its night.
+pub type History { pub readonly first: Int, pub readonly end: Int, pub readonly runs: List<Run> }
+  claim @first <= @end
+  // Every date is covered exactly once.
+  claim every day in @first..@end { @runs.count(run => run.dates.has(day)) == 1 }
+  claim every run in @runs { @first <= run.dates.first and run.dates.last < @end }
+  claim every k, later in @runs {
+    every i in 0..k { @runs[i].dates.last < later.dates.first }
+  }
+
+internal fn History.new(first: Int) -> History { History { first, end: first, runs: [] } }
+
+internal fn History.push(edit self, run: Run) {
+  proved require run.dates.first == @end
+
+  @runs.push(run)
+  @end = run.dates.last + 1
+}

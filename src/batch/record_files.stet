@@ -1,0 +1,35 @@
+// The text of a record. README.md has its format.
+pub module
+
+import ./days { Day, Span }
+import ./file_lines { Line, parse_day }
+import ./records { Entry, FinishedRun, Record }
+import ./schedules { Schedule }
+
+pub type ParseError = file_lines.ParseError
+
+pub fn parse(text: Str, take schedule: Schedule, tonight: Day) -> Record fails ParseError {
+  var record = Record(schedule, tonight)
+  for index, raw in file_lines.split(text) {
+    line = Line(index + 1, raw)
+    if line.words.is_empty() { continue }
+    entry = parse_entry(line)
+    record.restore(entry) catch e { fail line.error("{e}") }
+  }
+
+  record
+}
+
+fn parse_entry(line: Line) -> Entry {
+  match line.words {
+    ["covered", job, date] => :covered(job, parse_day(date, line))
+    [night, job, dates] =>
+      :finished(FinishedRun { night: parse_day(night, line), job, dates: parse_dates(dates, line) })
+    else => fail line.error("expected `NIGHT JOB DATES` or `covered JOB DATE`")
+  }
+}
+
+fn parse_dates(word: Str, line: Line) -> Span {
+  Span.read(word)
+    else fail line.error("{word} isn't a date or a span, as in 2027-01-09..2027-01-11")
+}

@@ -1,0 +1,99 @@
+import ./helpers { day, insurer }
+
+fn record(text: Str) -> Record { parse(text, insurer(), day("2027-01-12")) }
+
+// Each job's first uncovered date.
+fn ends(text: Str) -> List<Text> {
+  record(text).histories.map(history => "{days.date_of(history.end)}")
+}
+
+fn refusal(text: Str) -> Text {
+  _ = record(text) catch e { return "{e}" }
+  "accepted"
+}
+
+test "a record says how far each job has got, and one with no line has covered nothing" {
+  lines = [
+    "\u{feff}# Begun on Monday.",
+    "covered premiums 2027-01-08",
+    "  covered\tclaims 2027-01-10",
+    "",
+    "2027-01-11 premiums 2027-01-09..2027-01-10  # stopped partway",
+    "2027-01-12 reserves 2027-01-01..2027-01-01",
+    "2027-01-12 claims 2027-01-11",
+  ]
+
+  expect ends(lines.join(each("\n", "\r\n")))
+    == ["2027-01-11", "2027-01-12", "2027-01-02", "2027-01-01"]
+}
+
+test "a malformed line is refused with its number, even if its job is gone" {
+  line = each(
+    "2027-01-02 claims",
+    "2027-01-02 claims 2027-01-01 2027-01-02",
+    "2027-01-02 claims 2027-01-01..",
+    "2027-01-02 claims ..2027-01-01",
+    "2027-01-02 claims 2027-01-01..2026-12-31",
+    "2027-01-02 claims 2027-01-01#note",
+    "2027-02-30 claims 2027-01-01",
+    "2027-01-02 letters soon",
+    "covered claims",
+    "covered claims 2027-01-01..2027-01-02",
+    "# a note\r2027-01-02 claims 2027-01-01",
+  )
+
+  expect refusal("# note\n\n{line}").starts_with("line 3: ")
+}
+
+test "a line that skips or repeats a date is refused" {
+  top = "covered claims 2027-01-07\n2027-01-08 claims 2027-01-08\n"
+  expect refusal("{top}2027-01-10 claims 2027-01-10")
+    == "line 3: claims would skip 2027-01-09, its first uncovered date"
+  expect refusal("{top}2027-01-08 claims 2027-01-08")
+    == "line 3: claims would repeat 2027-01-08, which it has already covered"
+  expect refusal("2027-01-02 claims 2027-01-02")
+    == "line 1: claims would skip 2027-01-01, its first uncovered date"
+  expect refusal(each("2027-01-02 claims 2026-12-31..2027-01-02", "covered claims 2026-12-30"))
+    == "line 1: claims can't go on from a date before the schedule's start"
+}
+
+test "covered can only be a job's first line" {
+  first =
+    each("covered claims 2026-12-31", "covered claims 2027-01-01", "2027-01-01 claims 2027-01-01")
+  expect refusal("{first}\ncovered claims 2027-01-01")
+    == "line 2: `covered` can only be the first line for claims"
+  expect record("{first}\ncovered close 2027-01-01") succeeds
+}
+
+test "a line that goes past tonight is refused" {
+  line = each(
+    "covered claims 2027-01-13",
+    "2027-01-13 claims 2027-01-01",
+    "2027-01-12 claims 2027-01-01..2027-01-13",
+  )
+
+  expect refusal(line) == "line 1: 2027-01-13 is after tonight"
+  expect record(line.replace("-13", "-12")) succeeds
+}
+
+test "a job may be covered to the eve of a start that's still to come" {
+  expect parse("covered claims 2026-12-31", insurer(), day("2026-12-01")) succeeds
+  expect parse("covered claims 2027-01-01", insurer(), day("2026-12-01")) fails ParseError { .. }
+}
+
+test "a removed job's lines are ignored" {
+  expect ends(
+    "2027-01-09 letters 2027-01-09\n2028-01-01 letters 2027-01-02\ncovered letters 2030-01-01"
+  ) == ends("")
+}
+
+// January 9 is a Saturday, reserves has no supplier's run, and the nights of claims go backward.
+test "old runs aren't judged again" {
+  expect ends("""
+    2027-01-09 premiums 2027-01-01
+    2027-01-09 reserves 2027-01-01..2027-01-09
+    2027-01-09 claims 2027-01-01
+    2027-01-01 claims 2027-01-02
+    """)
+    == ["2027-01-02", "2027-01-03", "2027-01-10", "2027-01-01"]
+}

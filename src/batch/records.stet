@@ -1,0 +1,104 @@
+// The record of the runs that have finished.
+pub module
+
+import ./days { Day, Span, date_of }
+import ./histories { History }
+import ./schedules { JobId, Schedule }
+import ./tracks { Run }
+
+pub data FinishedRun { night: Day, job: Text, dates: Span }
+
+// What a caller stores. Entries name their jobs, so they outlast edits to the schedule.
+pub type Entry =
+  | covered(job: Text, last: Day)  // How far a job had got before the record began.
+  | finished(FinishedRun)
+
+// What the entries say of a schedule's jobs, as of `tonight`. There's a history for each job.
+pub type Record {
+  pub readonly schedule: Schedule,
+  pub readonly tonight: Day,
+  pub readonly histories: List<History>,
+  ids: Map<Text, JobId>,  // `schedule.find` is too slow to call for every entry.
+  has_entry: List<Bool>,
+} where histories.size == schedule.jobs.size
+  claim every history in @histories { @schedule.start <= history.first }
+  // Nothing in it goes past tonight.
+  claim every history in @histories { history.end <= max(@schedule.start, @tonight + 1) }
+  claim every id, history in @histories {
+    every run in history.runs { run.job == id and run.night <= @tonight }
+  }
+
+pub type RecordError =
+  | before_start(job: Text)
+  | repeats(job: Text, date: Day)
+  | skips(job: Text, date: Day)
+  | covered_too_late(job: Text)
+  | after_tonight(Day)
+
+pub RecordError is Shown {
+  fn text(self) -> Text {
+    match self {
+      :before_start(job) => "{job} can't go on from a date before the schedule's start"
+      :repeats(job, date) => "{job} would repeat {date_of(date)}, which it has already covered"
+      :skips(job, date) => "{job} would skip {date_of(date)}, its first uncovered date"
+      :covered_too_late(job) => "`covered` can only be the first line for {job}"
+      :after_tonight(date) => "{date_of(date)} is after tonight"
+    }
+  }
+}
+
+// Returns a record in which no job has covered anything.
+pub fn Record.new(take schedule: Schedule, tonight: Day) -> Record {
+  var ids = Map<Text, JobId>()
+  for id, job in schedule.jobs { ids[job.name] = id }
+
+  Record {
+    histories: List.filled(schedule.jobs.size, History(schedule.start)),
+    has_entry: List.filled(schedule.jobs.size, false),
+    schedule,
+    tonight,
+    ids,
+  }
+}
+
+// Takes in the next of the stored entries, and ignores one whose job has been removed. It isn't
+// judged by its job's calendar, suppliers or month ends, which may have been edited since.
+pub fn Record.restore(edit self, entry: Entry) fails RecordError {
+  match entry {
+    :covered(job, last) => if @ids.get(job) is some(id) { @restore_covered(id, last) }
+    :finished(run) => if @ids.get(run.job) is some(id) {
+      @check_is_next(id, run)
+      @push(id, run)
+    }
+  }
+}
+
+fn Record.restore_covered(edit self, id: JobId, last: Day) {
+  job = @schedule.jobs[id].name
+  eve = @schedule.start - 1
+  if @has_entry[id] { fail RecordError.covered_too_late(job) }
+  if last < eve { fail RecordError.before_start(job) }
+  if last > max(eve, @tonight) { fail RecordError.after_tonight(last) }
+
+  @histories[id] = History(last + 1)
+  @has_entry[id] = true
+}
+
+// Refuses a run that doesn't begin on its job's first uncovered date, or that goes past tonight.
+fn Record.check_is_next(self, id: JobId, run: FinishedRun) {
+  end = @histories[id].end
+  if run.dates.first < @schedule.start { fail RecordError.before_start(run.job) }
+  if run.dates.first < end { fail RecordError.repeats(run.job, run.dates.first) }
+  if run.dates.first > end { fail RecordError.skips(run.job, end) }
+
+  latest = max(run.night, run.dates.last)
+  if latest > @tonight { fail RecordError.after_tonight(latest) }
+}
+
+fn Record.push(edit self, id: JobId, run: FinishedRun) {
+  proved require id < @histories.size and run.dates.first == @histories[id].end
+  proved require max(run.night, run.dates.last) <= @tonight
+
+  @histories[id].push(Run { job: id, dates: run.dates, due: run.night, night: run.night })
+  @has_entry[id] = true
+}
