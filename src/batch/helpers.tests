@@ -2,6 +2,8 @@ import time
 import ./calendars { Calendar }
 import ./days { Day, MonthEnd, Span }
 import ./jobs { Job }
+import ./record_files
+import ./records { Record }
 import ./schedules { Schedule }
 
 pub fn day(text: Str) -> Day {
@@ -41,4 +43,9 @@ pub fn insurer_through(last_date: Str) -> Schedule {
   var listed = insurer().jobs
   listed[3].calendar.valid_through = MonthEnd(day(last_date))
   Schedule(day("2027-01-01"), listed)
+}
+
+// The insurer's record, from the lines of its file.
+pub fn record_on(tonight: Str, lines: [Str]) -> Record {
+  record_files.parse(lines.join("\n"), insurer(), day(tonight))
 }

@@ -1,6 +1,7 @@
 // What one job has really done.
 pub module
 
+import ./days { Day, Span }
 import ./tracks { Run }
 
 // The runs that covered the dates in `first..end`. Earlier dates were covered before the record
@@ -22,4 +23,12 @@ internal fn History.push(edit self, run: Run) {
 
   @runs.push(run)
   @end = run.dates.last + 1
+}
+
+// Returns the runs that cover any of these dates.
+pub fn History.covering(self, dates: Span) -> [Run] { tracks.overlapping(@runs, dates) }
+
+// Whether it shows all of these dates as covered when this night is over.
+pub fn History.shows_covered(self, dates: Span, night: Day) -> Bool {
+  dates.last < @end and @covering(dates).all(run => run.night <= night)
 }

@@ -8,6 +8,10 @@ import ./tracks { Run }
 
 pub data FinishedRun { night: Day, job: Text, dates: Span }
 
+fn FinishedRun.of_job(self, id: JobId) -> Run {
+  Run { job: id, dates: @dates, due: @night, night: @night }
+}
+
 // What a caller stores. Entries name their jobs, so they outlast edits to the schedule.
 pub type Entry =
   | covered(job: Text, last: Day)  // How far a job had got before the record began.
@@ -34,6 +38,12 @@ pub type RecordError =
   | skips(job: Text, date: Day)
   | covered_too_late(job: Text)
   | after_tonight(Day)
+  | unknown_job(Text)
+  | before_previous_run(job: Text, night: Day)
+  | closed(job: Text, night: Day)
+  | after_its_night(date: Day, night: Day)
+  | ahead_of_suppliers(run: FinishedRun, suppliers: List<Text>)
+  | crosses_month_end(job: Text, dates: Span)
 
 pub RecordError is Shown {
   fn text(self) -> Text {
@@ -43,6 +53,16 @@ pub RecordError is Shown {
       :skips(job, date) => "{job} would skip {date_of(date)}, its first uncovered date"
       :covered_too_late(job) => "`covered` can only be the first line for {job}"
       :after_tonight(date) => "{date_of(date)} is after tonight"
+      :unknown_job(job) => "there's no job named {job}"
+      :before_previous_run(job, night) =>
+        "{job} can't have run before its previous run, on {date_of(night)}"
+      :closed(job, night) => "{job} follows a calendar that's closed on {date_of(night)}"
+      :after_its_night(date, night) =>
+        "a run on {date_of(night)} can't have covered {date_of(date)}, which is after its night"
+      :ahead_of_suppliers(run, suppliers) =>
+        "the record doesn't show {suppliers.join(" or ")} covering {run.dates} "
+          + "by the night of {date_of(run.night)}, as {run.job} needs"
+      :crosses_month_end(job, dates) => "{job} respects month ends, but {dates} crosses one"
     }
   }
 }
@@ -73,6 +93,18 @@ pub fn Record.restore(edit self, entry: Entry) fails RecordError {
   }
 }
 
+// Adds a run that has just finished, which needn't be due or whole. Returns true if the caller has
+// to store its entry, and false if it's recorded already.
+pub fn Record.finish(edit self, run: FinishedRun) -> Bool fails RecordError {
+  id = @ids.get(run.job) else fail RecordError.unknown_job(run.job)
+  if @histories[id].runs.has(run.of_job(id)) { return false }
+
+  @check_is_next(id, run)
+  @check_keeps_rules(id, run)
+  @push(id, run)
+  true
+}
+
 fn Record.restore_covered(edit self, id: JobId, last: Day) {
   job = @schedule.jobs[id].name
   eve = @schedule.start - 1
@@ -95,10 +127,34 @@ fn Record.check_is_next(self, id: JobId, run: FinishedRun) {
   if latest > @tonight { fail RecordError.after_tonight(latest) }
 }
 
+fn Record.check_keeps_rules(self, id: JobId, run: FinishedRun) {
+  job = @schedule.jobs[id]
+  if @histories[id].runs.last() is some(previous) and run.night < previous.night {
+    fail RecordError.before_previous_run(run.job, previous.night)
+  }
+
+  if not job.calendar.is_workday(run.night) { fail RecordError.closed(run.job, run.night) }
+  if run.dates.last > run.night { fail RecordError.after_its_night(run.dates.last, run.night) }
+
+  behind = @suppliers_behind(id, run.dates, run.night)
+  if not behind.is_empty() { fail RecordError.ahead_of_suppliers(run, behind) }
+
+  if job.respects_month_ends and not days.is_same_month(run.dates.first, run.dates.last) {
+    fail RecordError.crosses_month_end(run.job, run.dates)
+  }
+}
+
+// Names the job's suppliers that the record doesn't show covering all these dates by this night.
+internal fn Record.suppliers_behind(self, id: JobId, dates: Span, night: Day) -> List<Text> {
+  @schedule.suppliers[id]
+    .filter(supplier => not @histories[supplier].shows_covered(dates, night))
+    .map(supplier => @schedule.jobs[supplier].name)
+}
+
 fn Record.push(edit self, id: JobId, run: FinishedRun) {
   proved require id < @histories.size and run.dates.first == @histories[id].end
   proved require max(run.night, run.dates.last) <= @tonight
 
-  @histories[id].push(Run { job: id, dates: run.dates, due: run.night, night: run.night })
+  @histories[id].push(run.of_job(id))
   @has_entry[id] = true
 }

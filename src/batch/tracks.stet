@@ -50,9 +50,17 @@ pub fn Track.covering(self, dates: Span) -> [Run] {
     if run.dates.overlaps(dates) { result.has(run) }
   }
 
-  from = @runs.partition_point(run => run.dates.last < dates.first)
-  to = @runs.partition_point(run => run.dates.first <= dates.last)
-  @runs[from..to]
+  overlapping(@runs, dates)
+}
+
+internal fn overlapping(runs: [Run], dates: Span) -> [Run] {
+  proved require every k, later in runs {
+    every i in 0..k { runs[i].dates.last < later.dates.first }
+  }
+
+  from = runs.partition_point(run => run.dates.last < dates.first)
+  to = runs.partition_point(run => run.dates.first <= dates.last)
+  runs[from..to]
 }
 
 // Returns the first night, from `earliest` on, by which the track has covered its dates up to
