@@ -1,4 +1,4 @@
-// The command that drives the library in batch/. Only this file reads files or the clock.
+// The command that drives the library in batch/. Only this file uses files or the clock.
 import cli
 import io
 import system
@@ -7,6 +7,8 @@ import ./batch/clocks { BusinessClock }
 import ./batch/days { Day, Span, date_of }
 import ./batch/outages { Outage }
 import ./batch/plans { Plan }
+import ./batch/record_files
+import ./batch/records { FinishedRun, Record }
 import ./batch/schedule_files { ScheduleFile }
 
 // Lists nightly batch runs in order, with the dates that each covers and the runs that it waits
@@ -15,6 +17,8 @@ type Command =
   | plan(schedule: cli.File, Period)        // list the runs of some nights
   | tonight(schedule: cli.File, Now)        // list the runs of the current business date
   | catch_up(schedule: cli.File, Downtime)  // list the runs from now until an outage is made up
+  // add a run that has finished to the record
+  | finished(schedule: cli.File, night: Date, job: cli.AnyText, dates: Span, RecordNow)
 
 data Period {
   from: Date,     // the first night
@@ -23,6 +27,11 @@ data Period {
 
 data Now {
   at: Moment?,  // the time to use in place of the clock's, as in 2027-02-02T01:30:00-05:00
+}
+
+data RecordNow {
+  record: cli.File,  // the record of the runs that have finished
+  at: Moment?,       // the time to use in place of the clock's
 }
 
 data Downtime {
@@ -51,6 +60,7 @@ Done is FromText {
 Command is cli.Cli
 Period is cli.Cli { from as "--from DATE", through as "--through DATE" }
 Now is cli.Cli { at as "--at TIME" }
+RecordNow is cli.Cli { record as "--record FILE", at as "--at TIME" }
 
 Downtime is cli.Cli {
   since as "--since DATE", done as "--done JOB=DATE", at as "--at TIME"
@@ -62,26 +72,78 @@ NoBusinessDate is Shown {
   fn text(self) -> Text { "the business date is outside the years 0 to 9999" }
 }
 
-fn make_plan(command: Command) -> Plan {
+// This tells a line of the record from a line of the schedule.
+data BadRecord { cause: record_files.ParseError }
+
+BadRecord is Shown {
+  fn text(self) -> Text { "in the record, {@cause}" }
+}
+
+type WriteError = output(io.Error) | record(io.Error)
+
+WriteError is Shown {
+  fn text(self) -> Text {
+    match self {
+      :output(cause) => "the output is incomplete: {cause}"
+      :record(cause) => "can't save the record: {cause}"
+    }
+  }
+}
+
+fn carry_out(command: Command) {
   match command {
     :plan(file, period) => {
       nights = Span { first: period.from.day_number(), last: period.through.day_number() }
-      Plan(load(file).schedule, nights)
+      print_plan(Plan(load(file).schedule, nights))
     }
-    :tonight(file, now) => {
-      loaded = load(file)
-      tonight = business_date(loaded.clock, now.at)
-      Plan(loaded.schedule, Span { first: tonight, last: tonight })
-    }
+    :tonight(file, now) => print_plan(plan_tonight(load(file), now))
     :catch_up(file, downtime) => {
-      loaded = load(file)
-      outages.catch_up(loaded.schedule, Outage {
-        since: downtime.since.day_number(),
-        tonight: business_date(loaded.clock, downtime.at),
-        done: Map.of(downtime.done, entry => (entry.job, entry.last.day_number())),
-      })
+      plan = plan_catch_up(load(file), downtime)
+      print_plan(plan)
+      _ = report(0, "back on plan after the night of {date_of(plan.nights.last)}")
     }
+    :finished(file, night, job, dates, options) => record_run(
+      load(file),
+      FinishedRun { night: night.day_number(), job: job.text(), dates },
+      options,
+    )
   }
+}
+
+fn plan_tonight(loaded: ScheduleFile, now: Now) -> Plan {
+  tonight = business_date(loaded.clock, now.at)
+  Plan(loaded.schedule, Span { first: tonight, last: tonight })
+}
+
+fn plan_catch_up(loaded: ScheduleFile, downtime: Downtime) -> Plan {
+  outages.catch_up(loaded.schedule, Outage {
+    since: downtime.since.day_number(),
+    tonight: business_date(loaded.clock, downtime.at),
+    done: Map.of(downtime.done, entry => (entry.job, entry.last.day_number())),
+  })
+}
+
+// Updates take turns, and replace the whole file. A line that was added in place could be torn by a
+// crash, and `2027-01-09..2027-01-11` cut short may still read as a run.
+fn record_run(loaded: ScheduleFile, run: FinishedRun, options: RecordNow) {
+  path = options.record.path()
+  _ = io.open(path)  // An update's failure doesn't tell reading from saving.
+  io.update(path, saved => {
+    bytes = saved else fail io.error(path, :missing)
+    var text: Text = bytes.utf8() else fail io.error(path, :not_utf8)
+    var record = parse_record(loaded, text, options.at)
+    if record.finish(run) { record_files.append(edit text, :finished(run)) }
+    text.into_bytes()
+  }) catch io.Error(e) {
+    if e.reason is :missing | :not_utf8 { fail e }
+    fail WriteError.record(e)
+  }
+}
+
+// The clock is read after the text, so a run that was added as the date changed isn't past tonight.
+fn parse_record(loaded: ScheduleFile, text: Str, at: Moment?) -> Record {
+  tonight = business_date(loaded.clock, at)
+  record_files.parse(text, loaded.schedule, tonight) catch cause { fail BadRecord { cause } }
 }
 
 fn load(file: cli.File) -> ScheduleFile { schedule_files.parse(io.read_text(file.path())) }
@@ -99,7 +161,9 @@ fn print_plan(plan: Plan) {
         add("  after {plan.label(link)} on {date_of(link.night)}\n")
       }
     }
-  })
+  }) catch e {
+    fail WriteError.output(e)
+  }
 }
 
 fn report(exit_code: u8, message: Str) -> u8 {
@@ -108,13 +172,14 @@ fn report(exit_code: u8, message: Str) -> u8 {
 
 fn main() -> u8 {
   command = cli.read<Command>("nightly") catch e { return cli.report(e) }
-  plan = make_plan(command) catch e {
-    return report(if e is io.Error(_) { 2 } else { 1 }, "{e}")
-  }
+  carry_out(command) catch e {
+    exit_code: u8 = match e {
+      io.Error(_) => 2
+      WriteError(_) => 3
+      else => 1
+    }
 
-  print_plan(plan) catch e { return report(3, "the output is incomplete: {e}") }
-  if command is :catch_up(_, _) {
-    return report(0, "back on plan after the night of {date_of(plan.nights.last)}")
+    return report(exit_code, "{e}")
   }
 
   0

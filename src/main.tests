@@ -1,6 +1,7 @@
 // These tests run the real main on a simulated machine.
 import shlex
-import server/scenarios { CommandResult, run_command, write_file }
+import tasks
+import server/scenarios { CommandResult, main_host, read_file, run_command, write_file }
 
 const insurer: [u8] = embed "../examples/insurer.schedule"
 
@@ -315,5 +316,119 @@ test "a wrong date in a calendar exits with 1, and gives its line" with scenario
     write_banking("holidays 2027-01-01#note 2027-01-18")
     expect run_command("plan s --from 2027-01-18 --through 2027-01-18")
       == refuses(1, "line 5: 2027-01-01#note isn't a date, as in 2027-01-31")
+  })
+}
+
+const begun = "covered premiums 2027-01-07\ncovered claims 2027-01-07\n"
+  + "covered reserves 2027-01-07\ncovered close 2026-12-31\n"
+
+const on_friday = "--record runs --at 2027-01-08T20:00:00-05:00"
+
+fn finish_friday(job: Str) -> Text { "finished insurer 2027-01-08 {job} 2027-01-08 {on_friday}" }
+
+test "finished adds one line, and a retry or a refusal adds none" with scenarios {
+  with_tool(() => {
+    write_file("runs", begun)
+    expect run_command(finish_friday("claims")) == CommandResult {}
+    expect run_command(finish_friday("claims")) == CommandResult {}
+    expect run_command(finish_friday("reserves")) == refuses(
+      1,
+      "the record doesn't show premiums covering 2027-01-08 by the night of 2027-01-08, "
+        + "as reserves needs",
+    )
+
+    expect read_file("runs") == "{begun}2027-01-08 claims 2027-01-08\n"
+  })
+}
+
+test "finished keeps the record's text, and doesn't add to its last line" with scenarios {
+  with_tool(() => {
+    for ending in ["", " # by hand", "\r\n# by hand\r"] {
+      text = "\u{feff}covered claims 2027-01-07\r\n2027-01-08 claims 2027-01-08{ending}"
+      write_file("runs", text)
+      expect run_command(finish_friday("claims")) == CommandResult {}
+      expect read_file("runs") == text
+
+      line = "2027-01-08 premiums 2027-01-01..2027-01-04"
+      expect run_command("finished insurer {line} {on_friday}") == CommandResult {}
+      expect read_file("runs") == "{text}\n{line}\n"
+    }
+  })
+}
+
+test "finished can name any job that the file can" with scenarios {
+  with_tool(() => {
+    marks = List.filled_by(94, i => Char(u8(33 + i))) + ['é', '\u{a0}', '\u{2028}']
+    for name in marks.map(mark => "{mark}a{mark}".replace("#a", "a")) + ["covered", "2027-01-01"] {
+      write_file("daily", "start 2027-01-08\ndate changes at 06:00 UTC\njob {name}\nruns daily")
+      write_file("runs", "")
+      command = "finished daily 2027-01-08 {shlex.join([name])} 2027-01-08 {on_friday}"
+      for _ in 0..2 { expect run_command(command) == CommandResult {} }
+      expect read_file("runs") == "2027-01-08 {name} 2027-01-08\n"
+    }
+  })
+}
+
+test "finished exits with 2 if it can't read, and with 3 if it can't save" with scenarios {
+  with_tool(() => {
+    expect run_command(finish_friday("claims")) == refuses(2, "\"runs\": no such file or folder")
+    expect read_file("runs") is none
+
+    write_file("runs", [0xff])
+    expect run_command(finish_friday("claims")).exit_code == 2
+
+    write_file("runs", begun)
+    for run in ["soon claims 2027-01-08", "2027-01-08 claims 2027-01-08..2027-01-07"] {
+      expect run_command("finished insurer {run} {on_friday}").exit_code == 2
+    }
+
+    main_host().edit_disk((edit disk) => disk.free_bytes = 0)
+    full = run_command(finish_friday("claims"))
+    expect full.exit_code == 3 and full.stderr.contains("can't save the record")
+    expect read_file("runs") == begun
+  })
+}
+
+test "two runs that finish at once take turns" with scenarios {
+  with_tool(() => {
+    write_file("runs", "{begun}2027-01-08 claims 2027-01-08\n")
+    scenarios.check_concurrent(
+      finish_friday("premiums"),
+      each(
+        finish_friday("premiums"),
+        finish_friday("reserves"),
+        "finished insurer 2027-01-08 close 2027-01-01 {on_friday}",
+      ),
+    )
+  })
+}
+
+test "a run is recorded whole or not at all, whatever fails" with scenarios {
+  with_tool(() => {
+    write_file("runs", begun)
+    scenarios.check_all_or_nothing(
+      "finished insurer 2027-01-08 close 2027-01-01..2027-01-07 {on_friday}"
+    )
+  })
+}
+
+test "no accepted run is lost when several finish at once and the machine fails" with scenarios {
+  with_tool(() => {
+    write_file("runs", begun)
+    runs: List<Text> = [
+      "2027-01-08 premiums 2027-01-08",
+      "2027-01-08 claims 2027-01-08",
+      "2027-01-08 close 2027-01-01..2027-01-07",
+    ]
+
+    results =
+      simulate(() => tasks.map(runs, run => run_command("finished insurer {run} {on_friday}")))
+    scenarios.power_loss()
+
+    text = read_file("runs") else panic("the record is never removed")
+    expect text.starts_with(begun)
+    added = text.trim_prefix(begun).lines()
+    expect added.all(line => runs.has(line) and added.count(other => other == line) == 1)
+    for i, result in results { expect result.exit_code != 0 or added.has(runs[i]) }
   })
 }

@@ -1,4 +1,5 @@
 import ./helpers { day, insurer }
+import ./jobs { Job }
 
 fn record(text: Str) -> Record { parse(text, insurer(), day("2027-01-12")) }
 
@@ -96,4 +97,32 @@ test "old runs aren't judged again" {
     2027-01-01 claims 2027-01-02
     """)
     == ["2027-01-02", "2027-01-03", "2027-01-10", "2027-01-01"]
+}
+
+test "a name that wouldn't read back isn't written" {
+  var text = "# note"
+  job = each("", "#a", "a b", " a", "a\n")
+  expect append(edit text, :covered(job, day("2027-01-01"))) fails UnwritableName { .. }
+  expect text == "# note"
+}
+
+test "an entry that's written reads back the same" (
+  job: Text,
+  dates: Span,
+  night: Day,
+  is_run: Bool,
+) {
+  entry: Entry = if is_run {
+    :finished(FinishedRun { night, job, dates })
+  } else {
+    :covered(job, dates.last)
+  }
+
+  var text = ""
+  append(edit text, entry) catch _ { return }
+
+  schedule = Schedule(dates.first, [Job { name: job, rule: :daily }])
+  var expected = Record(schedule, days.last_day)
+  expected.restore(entry)
+  expect parse(text, schedule, days.last_day) == expected
 }
