@@ -14,9 +14,10 @@ import ./batch/schedule_files { ScheduleFile }
 // Lists nightly batch runs in order, with the dates that each covers and the runs that it waits
 // for.
 type Command =
-  | plan(schedule: cli.File, Period)        // list the runs of some nights
-  | tonight(schedule: cli.File, Now)        // list the runs of the current business date
+  | plan(schedule: cli.File, Period)  // list the runs of some nights
+  | tonight(schedule: cli.File, Now)  // list the runs of the current business date
   | catch_up(schedule: cli.File, Downtime)  // list the runs from now until an outage is made up
+  | begin_record(schedule: cli.File, NewRecord)  // create a record of the runs that have finished
   // add a run that has finished to the record
   | finished(schedule: cli.File, night: Date, job: cli.AnyText, dates: Span, RecordNow)
 
@@ -27,6 +28,11 @@ data Period {
 
 data Now {
   at: Moment?,  // the time to use in place of the clock's, as in 2027-02-02T01:30:00-05:00
+}
+
+data NewRecord {
+  record: cli.File,  // the file to create
+  since: Date,       // every night before this one went as planned
 }
 
 data RecordNow {
@@ -60,6 +66,7 @@ Done is FromText {
 Command is cli.Cli
 Period is cli.Cli { from as "--from DATE", through as "--through DATE" }
 Now is cli.Cli { at as "--at TIME" }
+NewRecord is cli.Cli { record as "--record FILE", since as "--since DATE" }
 RecordNow is cli.Cli { record as "--record FILE", at as "--at TIME" }
 
 Downtime is cli.Cli {
@@ -77,6 +84,14 @@ data BadRecord { cause: record_files.ParseError }
 
 BadRecord is Shown {
   fn text(self) -> Text { "in the record, {@cause}" }
+}
+
+data RecordExists { path: Text }
+
+RecordExists is Shown {
+  fn text(self) -> Text {
+    "{@path} already exists, and a record is never begun over a file"
+  }
 }
 
 type WriteError = output(io.Error) | record(io.Error)
@@ -102,6 +117,7 @@ fn carry_out(command: Command) {
       print_plan(plan)
       _ = report(0, "back on plan after the night of {date_of(plan.nights.last)}")
     }
+    :begin_record(file, options) => begin_record(load(file), options)
     :finished(file, night, job, dates, options) => record_run(
       load(file),
       FinishedRun { night: night.day_number(), job: job.text(), dates },
@@ -121,6 +137,18 @@ fn plan_catch_up(loaded: ScheduleFile, downtime: Downtime) -> Plan {
     tonight: business_date(loaded.clock, downtime.at),
     done: Map.of(downtime.done, entry => (entry.job, entry.last.day_number())),
   })
+}
+
+fn begin_record(loaded: ScheduleFile, options: NewRecord) {
+  var text = ""
+  for entry in records.begin(loaded.schedule, options.since.day_number()) {
+    record_files.append(edit text, entry)
+  }
+
+  io.save_new(options.record.path(), text) catch e {
+    if e.reason is :exists { fail RecordExists { path: options.record.text() } }
+    fail WriteError.record(e)
+  }
 }
 
 // Updates take turns, and replace the whole file. A line that was added in place could be torn by a

@@ -432,3 +432,31 @@ test "no accepted run is lost when several finish at once and the machine fails"
     for i, result in results { expect result.exit_code != 0 or added.has(runs[i]) }
   })
 }
+
+const begin_on_friday = "begin-record insurer --record runs --since 2027-01-08"
+
+test "begin-record writes a line for each job, and refuses an existing file" with scenarios {
+  with_tool(() => {
+    expect run_command(begin_on_friday) == CommandResult {}
+    expect read_file("runs") == begun
+
+    for text in [begun, ""] {
+      write_file("runs", text)
+      expect run_command(begin_on_friday)
+        == refuses(1, "runs already exists, and a record is never begun over a file")
+      expect read_file("runs") == text
+    }
+
+    expect run_command("begin-record insurer --record no/runs --since 2027-01-08").exit_code == 3
+  })
+}
+
+test "a record is begun whole or not at all, whatever fails" with scenarios {
+  with_tool(() => scenarios.check_all_or_nothing(begin_on_friday))
+}
+
+test "only one of two commands begins a record" with scenarios {
+  with_tool(
+    () => scenarios.check_concurrent(begin_on_friday, begin_on_friday.replace("-08", "-12"))
+  )
+}

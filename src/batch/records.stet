@@ -3,7 +3,8 @@ pub module
 
 import ./days { Day, Span, date_of }
 import ./histories { History }
-import ./schedules { JobId, Schedule }
+import ./plans { NoWorkdayLeft, Plan }
+import ./schedules { CalendarExpired, JobId, Schedule }
 import ./tracks { Run }
 
 pub data FinishedRun { night: Day, job: Text, dates: Span }
@@ -16,6 +17,22 @@ fn FinishedRun.of_job(self, id: JobId) -> Run {
 pub type Entry =
   | covered(job: Text, last: Day)  // How far a job had got before the record began.
   | finished(FinishedRun)
+
+// Returns the entries that begin a record, as if every night before `since` went as planned.
+pub fn begin(schedule: Schedule, since: Day) -> List<Entry> fails CalendarExpired | NoWorkdayLeft {
+  // `since` itself isn't planned, as it may be after a calendar's last date.
+  night = Day.of(since - 1) else since
+  plan = Plan(schedule, Span { first: night, last: night })
+
+  var entries = List<Entry>()
+  for id, track in plan.tracks {
+    // The eve of the year 0 isn't a date, but a job with no entry has covered nothing too.
+    last = Day.of(track.end_before(since) - 1) else continue
+    entries.push(:covered(schedule.jobs[id].name, last))
+  }
+
+  entries
+}
 
 // What the entries say of a schedule's jobs, as of `tonight`. There's a history for each job.
 pub type Record {

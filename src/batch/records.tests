@@ -1,4 +1,5 @@
-import ./helpers { day, record_on }
+import ./helpers { day, insurer, insurer_through, record_on }
+import ./jobs { Job }
 
 fn run(line: Str) -> FinishedRun {
   [night, job, dates] = line.words().list() else panic("a test's runs have three words")
@@ -84,4 +85,29 @@ test "a retry succeeds though the run would now be refused" {
   line = "2027-01-18 close 2027-01-01"
   var record = record_on("2027-02-02", [line, "2027-01-19 close 2027-01-02"])
   expect not record.finish(run(line))
+}
+
+// January 11 is a Monday, so the weekend's reserves were still waiting for its premiums.
+test "a record begins where the nights before it left each job" {
+  expect begin(insurer(), day("2027-01-11")) == [
+    :covered("premiums", day("2027-01-08")),
+    :covered("claims", day("2027-01-10")),
+    :covered("reserves", day("2027-01-08")),
+    :covered("close", day("2026-12-31")),
+  ]
+}
+
+test "a record may begin on the day after a calendar's last, but no later" {
+  schedule = insurer_through("2027-01-31")
+  expect begin(schedule, day("2027-02-01")) == begin(insurer(), day("2027-02-01"))
+  expect begin(schedule, day("2027-02-02")) fails CalendarExpired { .. }
+}
+
+test "a record may begin before the schedule, or when time does" {
+  expect begin(insurer(), day("0000-01-01"))[1] == :covered("claims", day("2026-12-31"))
+
+  first = day("0000-01-01")
+  schedule = Schedule(first, [Job { name: "a", rule: :daily }])
+  expect begin(schedule, first).is_empty()
+  expect begin(schedule, first + 1) == [:covered("a", first)]
 }
