@@ -3,6 +3,7 @@ import cli
 import io
 import system
 import time { Date }
+import ./batch/backlog
 import ./batch/clocks { BusinessClock }
 import ./batch/days { Day, Span, date_of }
 import ./batch/outages { Outage }
@@ -27,7 +28,8 @@ data Period {
 } where from <= through, "--from is after --through"
 
 data Now {
-  at: Moment?,  // the time to use in place of the clock's, as in 2027-02-02T01:30:00-05:00
+  record: cli.File?,  // list just what this record leaves to run
+  at: Moment?,        // the time to use in place of the clock's, as in 2027-02-02T01:30:00-05:00
 }
 
 data NewRecord {
@@ -65,7 +67,7 @@ Done is FromText {
 
 Command is cli.Cli
 Period is cli.Cli { from as "--from DATE", through as "--through DATE" }
-Now is cli.Cli { at as "--at TIME" }
+Now is cli.Cli { record as "--record FILE", at as "--at TIME" }
 NewRecord is cli.Cli { record as "--record FILE", since as "--since DATE" }
 RecordNow is cli.Cli { record as "--record FILE", at as "--at TIME" }
 
@@ -127,6 +129,8 @@ fn carry_out(command: Command) {
 }
 
 fn plan_tonight(loaded: ScheduleFile, now: Now) -> Plan {
+  if now.record is some(file) { return backlog.tonight(load_record(loaded, file, now.at)) }
+
   tonight = business_date(loaded.clock, now.at)
   Plan(loaded.schedule, Span { first: tonight, last: tonight })
 }
@@ -166,6 +170,10 @@ fn record_run(loaded: ScheduleFile, run: FinishedRun, options: RecordNow) {
     if e.reason is :missing | :not_utf8 { fail e }
     fail WriteError.record(e)
   }
+}
+
+fn load_record(loaded: ScheduleFile, file: cli.File, at: Moment?) -> Record {
+  parse_record(loaded, io.read_text(file.path()), at)
 }
 
 // The clock is read after the text, so a run that was added as the date changed isn't past tonight.

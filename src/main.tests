@@ -460,3 +460,61 @@ test "only one of two commands begins a record" with scenarios {
     () => scenarios.check_concurrent(begin_on_friday, begin_on_friday.replace("-08", "-12"))
   )
 }
+
+// Writes the file `january`, which is the insurer with a calendar that ends then.
+fn write_january() {
+  write_file("january", insurer.replace("2027-12-31", "2027-01-31"))
+}
+
+test "tonight goes on from a record, and links to its runs" with scenarios {
+  with_tool(() => {
+    write_january()
+    write_file(
+      "runs",
+      """
+        # Begun on Monday.
+        covered premiums 2027-01-08
+        covered claims 2027-01-10
+        covered reserves 2027-01-08
+
+        2027-01-11 premiums 2027-01-09..2027-01-10  # stopped partway
+        2027-01-11 letters 2027-01-11
+        2027-01-12 claims 2027-01-11
+        """,
+    )
+
+    expect run_command("tonight january --record runs --at 2027-01-12T20:00:00-05:00") == prints("""
+      2027-01-12 premiums 2027-01-11 (due 2027-01-11)
+      2027-01-12 premiums 2027-01-12
+      2027-01-12 claims 2027-01-12
+      2027-01-12 reserves 2027-01-09 (due 2027-01-09)
+        after premiums 2027-01-09..2027-01-10 on 2027-01-11
+      2027-01-12 reserves 2027-01-10 (due 2027-01-10)
+        after premiums 2027-01-09..2027-01-10 on 2027-01-11
+      2027-01-12 reserves 2027-01-11 (due 2027-01-11)
+        after premiums 2027-01-11 on 2027-01-12
+        after claims 2027-01-11 on 2027-01-12
+      2027-01-12 reserves 2027-01-12
+        after premiums 2027-01-12 on 2027-01-12
+        after claims 2027-01-12 on 2027-01-12
+      """)
+  })
+}
+
+const at_month_end = "covered premiums 2027-01-28\ncovered claims 2027-01-28\n"
+  + "covered reserves 2027-01-27\n2027-01-29 claims 2027-01-29\n"
+
+test "tonight is listed though a calendar ends before the catch-up would" with scenarios {
+  with_tool(() => {
+    write_january()
+    write_file("runs", at_month_end)
+    expect run_command("tonight january --record runs --at 2027-01-31T20:00:00-05:00") == prints("""
+      2027-01-31 claims 2027-01-30 (due 2027-01-30)
+      2027-01-31 claims 2027-01-31
+      2027-01-31 reserves 2027-01-28 (due 2027-01-28)
+      """)
+
+    expect run_command("tonight january --record runs --at 2027-02-01T20:00:00-05:00")
+      == expires("2027-01-31")
+  })
+}

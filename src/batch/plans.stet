@@ -2,6 +2,7 @@
 pub module
 
 import ./days { Span }
+import ./histories { History }
 import ./placing
 import ./schedules { CalendarExpired, Schedule }
 import ./tracks { Run, Track }
@@ -13,6 +14,8 @@ pub type Plan {
   pub readonly schedule: Schedule,
   pub readonly nights: Span,
   pub readonly tracks: List<Track>,
+  // What each job did before its track begins. It's empty unless the plan comes from a record.
+  pub readonly recorded: List<History> = [],
 } where tracks.size == schedule.jobs.size
   claim every id in 0..@tracks.size { placing.is_sound(@schedule, @tracks, id) }
   claim every id, track in @tracks {
@@ -76,6 +79,9 @@ internal fn Plan.resume(take schedule: Schedule, firsts: [Int], nights: Span) ->
   schedule.check_valid_on(nights.last)
   Plan { tracks: placing.place_all(schedule, firsts, nights), schedule, nights }
 }
+
+// Lets the plan's runs wait for those that have been made already.
+internal fn Plan.link_to(edit self, take recorded: List<History>) { @recorded = recorded }
 
 pub spec fn Plan.has(self, run: Run) -> Bool {
   run.job < @tracks.size and @tracks[run.job].runs.has(run)
@@ -162,6 +168,7 @@ pub fn Plan.waits_for(self, run: Run) -> List<Run> {
 
   var links = List<Run>()
   for supplier in @schedule.suppliers[run.job] {
+    if @recorded.get(supplier) is some(history) { links.extend(history.covering(run.dates)) }
     links.extend(@tracks[supplier].covering(run.dates))
   }
 
