@@ -43,10 +43,15 @@ data RecordNow {
 }
 
 data Downtime {
-  since: Date,       // the first night that didn't go as planned
-  done: List<Done>,  // the last date that a job covered, if it got further or less far
-  at: Moment?,       // the time to use in place of the clock's
-} where Set.of(done.map(entry => entry.job)).size == done.size, "--done names a job twice"
+  since: Date?,       // the first night that didn't go as planned
+  done: List<Done>,   // the last date that a job covered, if it got further or less far
+  record: cli.File?,  // the record to go by, in place of --since and --done
+  at: Moment?,        // the time to use in place of the clock's
+}
+  where since is not none or record is not none, "--since is needed",
+    record is none or (since is none and done.is_empty()),
+    "--record can't go with --since or --done",
+    Set.of(done.map(entry => entry.job)).size == done.size, "--done names a job twice"
 
 data Done { job: Text, last: Date }
 
@@ -136,8 +141,13 @@ fn plan_tonight(loaded: ScheduleFile, now: Now) -> Plan {
 }
 
 fn plan_catch_up(loaded: ScheduleFile, downtime: Downtime) -> Plan {
+  if downtime.record is some(file) {
+    return backlog.catch_up(load_record(loaded, file, downtime.at))
+  }
+
+  since = downtime.since else panic("Downtime has either --since or --record")
   outages.catch_up(loaded.schedule, Outage {
-    since: downtime.since.day_number(),
+    since: since.day_number(),
     tonight: business_date(loaded.clock, downtime.at),
     done: Map.of(downtime.done, entry => (entry.job, entry.last.day_number())),
   })

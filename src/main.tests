@@ -514,7 +514,62 @@ test "tonight is listed though a calendar ends before the catch-up would" with s
       2027-01-31 reserves 2027-01-28 (due 2027-01-28)
       """)
 
+    expect run_command("catch-up january --record runs --at 2027-01-31T20:00:00-05:00")
+      == expires("2027-01-31")
     expect run_command("tonight january --record runs --at 2027-02-01T20:00:00-05:00")
       == expires("2027-01-31")
+  })
+}
+
+const on_saturday = "--record runs --at 2027-01-09T20:00:00-05:00"
+
+// On Friday the premiums fail, and only the claims finish.
+fn fail_on_friday() {
+  write_january()
+  expect run_command("begin-record january --record runs --since 2027-01-08") == CommandResult {}
+  expect run_command("finished january 2027-01-08 claims 2027-01-08 {on_friday}")
+    == CommandResult {}
+
+  early = run_command("finished january 2027-01-08 reserves 2027-01-08 {on_friday}")
+  expect early.exit_code == 1 and early.stdout == "" and early.stderr.contains("premiums")
+}
+
+test "a catch-up takes each job's last date from a record" with scenarios {
+  with_tool(() => {
+    fail_on_friday()
+    result = run_command("catch-up january {on_saturday}")
+    expect result.exit_code == 0
+    expect result.stderr == "nightly: back on plan after the night of 2027-01-11\n"
+    expect result.stdout.lines() == [
+      "2027-01-09 claims 2027-01-09",
+      "2027-01-10 claims 2027-01-10",
+      "2027-01-11 premiums 2027-01-08 (due 2027-01-08)",
+      "2027-01-11 premiums 2027-01-09..2027-01-11",
+      "2027-01-11 claims 2027-01-11",
+      "2027-01-11 reserves 2027-01-08 (due 2027-01-08)",
+      "  after premiums 2027-01-08 on 2027-01-11",
+      "  after claims 2027-01-08 on 2027-01-08",
+      "2027-01-11 reserves 2027-01-09 (due 2027-01-09)",
+      "  after premiums 2027-01-09..2027-01-11 on 2027-01-11",
+      "  after claims 2027-01-09 on 2027-01-09",
+      "2027-01-11 reserves 2027-01-10 (due 2027-01-10)",
+      "  after premiums 2027-01-09..2027-01-11 on 2027-01-11",
+      "  after claims 2027-01-10 on 2027-01-10",
+      "2027-01-11 reserves 2027-01-11",
+      "  after premiums 2027-01-09..2027-01-11 on 2027-01-11",
+      "  after claims 2027-01-11 on 2027-01-11",
+    ]
+  })
+}
+
+test "a catch-up goes by a record or by an outage, and not by both" with scenarios {
+  with_tool(() => {
+    write_file("runs", begun)
+    for option in ["--since 2027-01-08", "--done claims=2027-01-08"] {
+      expect run_command("catch-up insurer {on_saturday} {option}")
+        == refuses(2, "--record can't go with --since or --done (see --help)")
+    }
+
+    expect run_command("catch-up insurer") == refuses(2, "--since is needed (see --help)")
   })
 }

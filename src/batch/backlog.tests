@@ -30,6 +30,7 @@ fn with_new_supplier() -> Record {
 }
 
 test "a job that's ahead of a new supplier waits for it" {
+  expect listing(catch_up(with_new_supplier())) == listing(tonight(with_new_supplier()))
   expect listing(tonight(with_new_supplier())) == [
     "claims 2027-01-01",
     "claims 2027-01-02",

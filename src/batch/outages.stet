@@ -106,7 +106,21 @@ pub fn catch_up(schedule: Schedule, outage: Outage) -> Plan
   planned = planned_firsts(schedule, outage.since)
   actual = actual_firsts(schedule, outage, planned)
   check_possible(schedule, outage, actual)
+  plan_until_level(schedule, outage, planned, actual)
+}
 
+// Plans the catch-up of jobs that have covered just the dates before those in `firsts`. One that's
+// ahead of a supplier waits for it.
+internal fn catch_up_from(schedule: Schedule, firsts: [Int], tonight: Day) -> Plan {
+  require firsts.size == schedule.jobs.size
+
+  planned = planned_firsts(schedule, tonight)
+  plan_until_level(schedule, Outage { since: tonight, tonight }, planned, firsts)
+}
+
+// `planned` is where each job should have stood as the outage began, and `actual` is where it
+// stands tonight.
+fn plan_until_level(schedule: Schedule, outage: Outage, planned: [Int], actual: [Int]) -> Plan {
   // This looks twice as far ahead each time, until it finds the night on which the two plans meet.
   var next = outage.tonight, step = 1
   loop {
