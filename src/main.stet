@@ -3,7 +3,7 @@ import cli
 import io
 import system
 import time { Date }
-import ./batch/backlog
+import ./batch/backlog { JobStatus }
 import ./batch/clocks { BusinessClock }
 import ./batch/days { Day, Span, date_of }
 import ./batch/outages { Outage }
@@ -21,6 +21,7 @@ type Command =
   | begin_record(schedule: cli.File, NewRecord)  // create a record of the runs that have finished
   // add a run that has finished to the record
   | finished(schedule: cli.File, night: Date, job: cli.AnyText, dates: Span, RecordNow)
+  | status(schedule: cli.File, RecordNow)  // say what each job has to run next, and if it can
 
 data Period {
   from: Date,     // the first night
@@ -124,6 +125,7 @@ fn carry_out(command: Command) {
       print_plan(plan)
       _ = report(0, "back on plan after the night of {date_of(plan.nights.last)}")
     }
+    :status(file, options) => print_status(load_record(load(file), options.record, options.at))
     :begin_record(file, options) => begin_record(load(file), options)
     :finished(file, night, job, dates, options) => record_run(
       load(file),
@@ -201,8 +203,7 @@ fn business_date(clock: BusinessClock, at: Moment?) -> Day {
 fn print_plan(plan: Plan) {
   io.with_stdout(add => {
     for run in plan.runs() {
-      lateness = if run.night == run.due { "" } else { " (due {date_of(run.due)})" }
-      add("{date_of(run.night)} {plan.label(run)}{lateness}\n")
+      add("{date_of(run.night)} {plan.label(run)}{lateness(run.due, run.night)}\n")
       for link in plan.waits_for(run) {
         add("  after {plan.label(link)} on {date_of(link.night)}\n")
       }
@@ -210,6 +211,26 @@ fn print_plan(plan: Plan) {
   }) catch e {
     fail WriteError.output(e)
   }
+}
+
+fn print_status(record: Record) {
+  lines = backlog.status(record).map(status => "{status_line(status, record.tonight)}\n")
+  io.with_stdout(add => add(lines.join(""))) catch e { fail WriteError.output(e) }
+}
+
+fn status_line(status: JobStatus, tonight: Day) -> Text {
+  next = status.next else return "{status.job} up to date"
+  readiness = match next.readiness {
+    :closed => "closed"
+    :waits_for(suppliers) => "waits for {suppliers.join(" ")}"
+    :ready => "ready"
+  }
+
+  "{status.job} {next.dates}{lateness(next.due, tonight)} {readiness}"
+}
+
+fn lateness(due: Day, night: Day) -> Text {
+  if night == due { "" } else { " (due {date_of(due)})" }
 }
 
 fn report(exit_code: u8, message: Str) -> u8 {

@@ -573,3 +573,59 @@ test "a catch-up goes by a record or by an outage, and not by both" with scenari
     expect run_command("catch-up insurer") == refuses(2, "--since is needed (see --help)")
   })
 }
+
+test "status says what each job has to run next, and what stands in its way" with scenarios {
+  with_tool(() => {
+    fail_on_friday()
+    expect run_command("status january {on_saturday}") == prints("""
+      premiums 2027-01-08 (due 2027-01-08) closed
+      claims 2027-01-09 ready
+      reserves 2027-01-08 (due 2027-01-08) waits for premiums
+      close up to date
+      """)
+
+    expect run_command("status january --record runs --at 2027-02-01T20:00:00-05:00")
+      == expires("2027-01-31")
+  })
+}
+
+test "status names each supplier once, in the order of needs, even if it isn't due" with scenarios {
+  with_tool(() => {
+    write_banking(
+      "holidays 2027-01-01",
+      "job rates\nruns on day 20\njob post\nruns every fri\nneeds rates claims premiums rates",
+    )
+    write_file(
+      "runs",
+      "covered claims 2027-01-08\ncovered premiums 2027-01-07\ncovered post 2027-01-01",
+    )
+    expect run_command("status s {on_friday}") == prints("""
+      premiums 2027-01-08 ready
+      claims up to date
+      rates up to date
+      post 2027-01-02..2027-01-08 waits for rates premiums
+      """)
+  })
+}
+
+test "each command refuses a bad line of the record, and exits with 2 if there's none"
+    with scenarios {
+  with_tool(() => {
+    write_january()
+    verb = each(
+      "status january",
+      "tonight january",
+      "catch-up january",
+      "finished january 2027-01-08 premiums 2027-01-08",
+    )
+    command = "{verb} --record runs --at 2027-01-10T20:00:00-05:00"
+    expect run_command(command) == refuses(2, "\"runs\": no such file or folder")
+
+    text = "covered premiums 2027-01-07\ncovered claims 2027-01-07\ncovered reserves 2027-01-07\n"
+      + "2027-01-08 claims 2027-01-08\n2027-01-10 claims 2027-01-10\n"
+    write_file("runs", text)
+    expect run_command(command)
+      == refuses(1, "in the record, line 5: claims would skip 2027-01-09, its first uncovered date")
+    expect read_file("runs") == text
+  })
+}
