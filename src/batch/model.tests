@@ -1,11 +1,13 @@
 // Compares plans with a slow model that lives through each night in turn. The model works on
 // calendar dates, and shares only the data types with the library.
 import time { Date }
+import ./backlog { JobStatus, NextRun, Readiness }
 import ./calendars { Calendar, Weekday, Weekdays }
 import ./days { Day, MonthEnd, Span }
 import ./jobs { Cutoff, Job }
 import ./outages { Outage }
 import ./plans { Plan }
+import ./records { FinishedRun, Record }
 import ./rules { Rule }
 import ./schedules { CalendarExpired, Schedule }
 import ./tracks { Run }
@@ -344,4 +346,186 @@ test "a catch-up makes the model's runs when jobs are behind, ahead or partway t
 
   outage = Outage { since: since.day_number(), tonight: tonight.day_number(), done }
   expect_catch_up(listed, outage, model, endings)
+}
+
+// The model's record: how far each job had got when it began, and the runs since.
+type Ledger { begun: Map<Text, Date> = Map(), runs: List<Made> = [] }
+
+fn Ledger.shows(self, job: Str, date: Date, night: Date) -> Bool {
+  date <= (@begun.get(job) else date_at(-1))
+    or @runs.any(run => run.work.job == job and run.work.dates.has(date) and run.night <= night)
+}
+
+fn Ledger.first_uncovered(self, job: Str, tonight: Date) -> Date {
+  var date = date_at(0)
+  while @shows(job, date, tonight) { date = plus(date, 1) }
+  date
+}
+
+fn Ledger.allows(self, job: Job, run: Made, tonight: Date) -> Bool {
+  dates = run.work.dates
+  previous = @runs.last_where(other => other.work.job == job.name)
+  dates[0] == @first_uncovered(job.name, tonight)
+    and (previous?.night else run.night) <= run.night <= tonight
+    and is_open(job, run.night)
+    and dates.all(
+      date => date <= run.night and job.needs.all(need => @shows(need, date, run.night))
+    )
+    and not (job.respects_month_ends and dates[1..].any(date => date.day == 1))
+}
+
+fn run_of(job: Str, first: Date, last: Date, night: Date) -> Made {
+  Made { work: Work { job, dates: first.through(last), due: night }, night }
+}
+
+fn Work.span(self) -> Span {
+  Span { first: @dates[0].day_number(), last: @dates[@dates.size - 1].day_number() }
+}
+
+fn Made.as_finished(self) -> FinishedRun {
+  FinishedRun { night: @night.day_number(), job: @work.job, dates: @work.span() }
+}
+
+// A job's old entries. They keep none of its rules, as if the schedule had been edited since.
+data Past { days_behind: Length?, runs: Few<OldRun> }
+data OldRun { length: Length, nights_ago: Small }
+type Small = Int where 0 <= it <= 7
+
+fn recorded(listed: [Job], pasts: [Past], tonight: Date) -> (Ledger, Record) {
+  var ledger = Ledger {}
+  var record = Record(Schedule(date_at(0).day_number(), listed), tonight.day_number())
+  for i, job in listed {
+    if pasts[i].days_behind is some(behind) {
+      last = max(date_at(-1), plus(tonight, 1 - behind))
+      ledger.begun[job.name] = last
+      record.restore(:covered(job.name, last.day_number()))
+    }
+
+    for past in pasts[i].runs {
+      first = ledger.first_uncovered(job.name, tonight)
+      if first > tonight { break }
+      last = min(plus(first, past.length - 1), tonight)
+      run = run_of(job.name, first, last, plus(tonight, -past.nights_ago))
+      record.restore(:finished(run.as_finished()))
+      ledger.runs.push(run)
+    }
+  }
+
+  (ledger, record)
+}
+
+// A run that's near the job's first uncovered date, on a night that's near its last or tonight.
+data Attempt { job: u8, skew: Skew?, more_dates: Small, delay: Small, is_recent: Bool }
+type Skew = Int where -2 <= it <= 1
+
+test "a run is recorded just when the model allows it" (
+  sketches: Sketches,
+  pasts: [Past; 5],
+  offset: Offset,
+  attempts: List<Attempt>,
+) {
+  listed = jobs_of(sketches)
+  tonight = date_at(offset)
+  var (ledger, record) = recorded(listed, pasts, tonight)
+  for attempt in attempts {
+    job = listed[Int(attempt.job) % listed.size]
+    first = plus(ledger.first_uncovered(job.name, tonight), attempt.skew else 0)
+    last = plus(first, attempt.more_dates)
+    night = if attempt.is_recent {
+      plus(tonight, 1 - attempt.delay)
+    } else {
+      plus(last, attempt.delay - 1)
+    }
+
+    run = run_of(job.name, first, last, night)
+    if ledger.allows(job, run, tonight) {
+      expect record.finish(run.as_finished())
+      ledger.runs.push(run)
+    } else if not ledger.runs.has(run) {
+      expect record.finish(run.as_finished()) fails _
+    }
+  }
+
+  for run in ledger.runs { expect not record.finish(run.as_finished()) }
+}
+
+// The model has to have had tonight's runs fall due, and to have made none of them.
+fn Model.status(self, tonight: Date) -> List<JobStatus> {
+  @jobs.map(job => {
+    work = @waiting.first_where(work => work.job == job.name)
+      else return JobStatus { job: job.name, next: none }
+    behind = Set.of(job.needs)
+      .keys()
+      .filter(need => work.dates.any(date => not @covered.has((need, date))))
+    var readiness: Readiness = if behind.is_empty() { :ready } else { :waits_for(behind) }
+    if not is_open(job, tonight) { readiness = :closed }
+    JobStatus {
+      job: job.name,
+      next: NextRun { dates: work.span(), due: work.due.day_number(), readiness },
+    }
+  })
+}
+
+// Checks a plan's runs against those that the model has made, with their links in order.
+fn Model.expect_listing(self, plan: Plan, ledger: Ledger) {
+  runs = plan.runs()
+  expect runs.map(run => run_text(plan, run)) == @made.map(made => made.text())
+
+  linkable = ledger.runs + @made
+  for i, made in @made {
+    links = Set.of(@jobs[runs[i].job].needs).keys().flat_map(need => linkable.filter(other => {
+      other.work.job == need and other.work.dates.any(date => made.work.dates.has(date))
+    }))
+
+    expect plan.waits_for(runs[i]).map(link => run_text(plan, link))
+      == links.map(link => link.text())
+  }
+}
+
+test "a record gives the model's status, night and catch-up" (
+  sketches: Sketches,
+  pasts: [Past; 5],
+  offset: Offset,
+) {
+  listed = jobs_of(sketches)
+  tonight = date_at(offset)
+  (ledger, record) = recorded(listed, pasts, tonight)
+  var undisturbed = lived_through(listed, plus(tonight, -1)), model = copy undisturbed
+  model.fall_due(tonight)
+  for job in listed {
+    model.move_to(job.name, plus(ledger.first_uncovered(job.name, tonight), -1))
+  }
+
+  expect backlog.status(record) == model.status(tonight)
+
+  plan = backlog.catch_up(record)
+  for night in tonight.through(Date.from_day_number(plan.nights.last)) {
+    undisturbed.fall_due(night)
+    undisturbed.work(night)
+    if night > tonight { model.fall_due(night) }
+    model.work(night)
+    if night == tonight { model.expect_listing(backlog.tonight(record), ledger) }
+    expect (model.covered == undisturbed.covered) == (night.day_number() == plan.nights.last)
+  }
+
+  model.expect_listing(plan, ledger)
+}
+
+test "what tonight lists can be recorded in order, and each run then leaves the list" (
+  sketches: Sketches,
+  pasts: [Past; 5],
+  offset: Offset,
+) {
+  var record = recorded(jobs_of(sketches), pasts, date_at(offset)).1
+  runs = backlog.tonight(record).runs()
+  for i, run in runs {
+    finished = FinishedRun {
+      night: run.night,
+      job: record.schedule.jobs[run.job].name,
+      dates: run.dates,
+    }
+
+    expect record.finish(finished)
+    expect backlog.tonight(record).runs() == runs[i + 1..]
+  }
 }
