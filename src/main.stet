@@ -171,7 +171,9 @@ fn begin_record(loaded: ScheduleFile, options: NewRecord) {
 // crash, and `2027-01-09..2027-01-11` cut short may still read as a run.
 fn record_run(loaded: ScheduleFile, run: FinishedRun, options: RecordNow) {
   path = options.record.path()
-  _ = io.open(path)  // An update's failure doesn't tell reading from saving.
+
+  // An update's failure doesn't tell reading from saving, so this tries a read first.
+  _ = io.open(path).read_exact(0, 1)
   io.update(path, saved => {
     bytes = saved else fail io.error(path, :missing)
     var text: Text = bytes.utf8() else fail io.error(path, :not_utf8)

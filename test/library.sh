@@ -73,3 +73,50 @@ c follows a calendar that's only valid through 2026-12-31
 c 2026-12-31 false
 END
 diff expected out
+
+# A record, from values alone and from its text.
+cat > src/main.stet <<'END'
+import insurer/batch/backlog { JobStatus, NextRun, Readiness }
+import insurer/batch/days { Span }
+import insurer/batch/histories { History }
+import insurer/batch/jobs { Job }
+import insurer/batch/record_files { ParseError, UnwritableName }
+import insurer/batch/records { Entry, FinishedRun, Record, RecordError }
+import insurer/batch/schedules { Schedule }
+
+fn main() {
+  schedule = Schedule(0, [
+    Job { name: "a", rule: :daily },
+    Job { name: "b", rule: :daily, needs: ["a"] },
+  ])
+
+  var entries: List<Entry> = records.begin(schedule, 5), record = Record(schedule, 5), text = ""
+  for entry in entries { record.restore(entry) }
+
+  run = FinishedRun { night: 5, job: "a", dates: Span { first: 5, last: 5 } }
+  _ = record.finish(FinishedRun { ..run, job: "c" }) catch RecordError(e) { Console.print("{e}") }
+  if record.finish(run) { entries.push(:finished(run)) }
+
+  status: JobStatus = backlog.status(record)[1]
+  history: History = record.histories[0]
+  ready = NextRun { dates: run.dates, due: 5, readiness: Readiness.ready }
+  Console.print("{status.next == ready} {history.end} {backlog.catch_up(record).runs().size}")
+
+  for entry in entries + [:covered("c d", 4)] {
+    record_files.append(edit text, entry) catch UnwritableName(e) { Console.print("{e}") }
+  }
+
+  plan = backlog.tonight(record_files.parse(text, schedule, 5))
+  Console.print("{plan.label(plan.runs()[0])} after {plan.label(plan.waits_for(plan.runs()[0])[0])}")
+  _ = record_files.parse(text, schedule, 4) catch ParseError(e) { Console.print("{e}") }
+}
+END
+stet run src/main.stet > out
+cat > expected <<'END'
+there's no job named c
+true 6 1
+a record's text can't hold the name `c d`
+b 1970-01-06 after a 1970-01-06
+line 3: 1970-01-06 is after tonight
+END
+diff expected out
