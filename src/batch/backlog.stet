@@ -3,12 +3,23 @@ pub module
 
 import ./days { Day, Span }
 import ./outages
+import ./placing
 import ./plans { NoWorkdayLeft, Plan }
 import ./records { Record }
 import ./schedules { CalendarExpired, JobId }
 
 // Plans the nights from tonight until every job is back where the ordinary plan has it.
 pub fn catch_up(record: Record) -> Plan fails CalendarExpired | NoWorkdayLeft {
+  claim if succeeds {
+    goes_on_from(result, record) and outages.ends_when_level(result)
+  }
+
+  claim if fails CalendarExpired(expired) {
+    outages.outlasts(record.schedule, first_uncovered(record), record.tonight, expired)
+  }
+
+  claim if fails NoWorkdayLeft(_) { not placing.is_open_at_the_end(record.schedule) }
+
   var plan = outages.catch_up_from(record.schedule, first_uncovered(record), record.tonight)
   plan.link_to(record.histories)
   plan
@@ -16,10 +27,31 @@ pub fn catch_up(record: Record) -> Plan fails CalendarExpired | NoWorkdayLeft {
 
 // Plans the first night of the catch-up, even if a calendar would end before that's over.
 pub fn tonight(record: Record) -> Plan fails CalendarExpired | NoWorkdayLeft {
+  claim if succeeds {
+    goes_on_from(result, record) and result.nights.last == record.tonight
+  }
+
+  claim (fails CalendarExpired(_)) == not record.schedule.is_valid_on(record.tonight)
+  claim if fails NoWorkdayLeft(_) { not placing.is_open_at_the_end(record.schedule) }
+
   nights = Span { first: record.tonight, last: record.tonight }
   var plan = Plan.resume(record.schedule, first_uncovered(record), nights)
   plan.link_to(record.histories)
   plan
+}
+
+// The plan begins tonight, with each job just where the record leaves it.
+pub spec fn goes_on_from(plan: Plan, record: Record) -> Bool {
+  identical(plan.schedule, record.schedule)
+    and identical(plan.recorded, record.histories)
+    and plan.nights.first == record.tonight
+    and every id, track in plan.tracks { track.first == record.histories[id].end }
+}
+
+// A recorded date is never listed to run again.
+pub proof fn lists_no_recorded_date(plan: Plan, record: Record) {
+  require goes_on_from(plan, record)
+  claim every run in plan.runs() { record.histories[run.job].end <= run.dates.first }
 }
 
 fn first_uncovered(record: Record) -> List<Int> { record.histories.map(history => history.end) }

@@ -26,9 +26,25 @@ internal fn History.push(edit self, run: Run) {
 }
 
 // Returns the runs that cover any of these dates.
-pub fn History.covering(self, dates: Span) -> [Run] { tracks.overlapping(@runs, dates) }
+pub fn History.covering(self, dates: Span) -> [Run] {
+  claim every run in result { @runs.has(run) and run.dates.overlaps(dates) }
+  claim every run in @runs {
+    if run.dates.overlaps(dates) { result.has(run) }
+  }
+
+  tracks.overlapping(@runs, dates)
+}
+
+// The date was covered before the record began, or by a run on this night or an earlier one.
+pub spec fn History.has_covered(self, day: Int, night: Int) -> Bool {
+  day < @end and every run in @runs {
+    if run.dates.has(day) { run.night <= night }
+  }
+}
 
 // Whether it shows all of these dates as covered when this night is over.
 pub fn History.shows_covered(self, dates: Span, night: Day) -> Bool {
+  claim result == every day in dates.first..dates.last + 1 { @has_covered(day, night) }
+
   dates.last < @end and @covering(dates).all(run => run.night <= night)
 }

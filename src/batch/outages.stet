@@ -36,7 +36,9 @@ pub OutageError is Shown {
 // ordinary plan of those nights could put a run ahead of its supplier. Later nights are as usual.
 pub fn catch_up(schedule: Schedule, outage: Outage) -> Plan
     fails OutageError | CalendarExpired | NoWorkdayLeft {
-  claim if succeeds { identical(result.schedule, schedule) }
+  claim if succeeds {
+    identical(result.schedule, schedule) and result.recorded.is_empty()
+  }
 
   // Each job goes on from the day after the last that it has covered.
   claim if succeeds {
@@ -86,18 +88,7 @@ pub fn catch_up(schedule: Schedule, outage: Outage) -> Plan
     }
   }
 
-  // It's over on the first night that leaves each job just where any ordinary plan has it.
-  claim if succeeds {
-    every ordinary: Plan {
-      if is_usual(ordinary, schedule, result.nights.last) {
-        (result.nights.last == days.last_day
-            or progress.agree(result, ordinary, result.nights.last))
-          and every night in outage.tonight..result.nights.last {
-            not progress.agree(result, ordinary, night)
-          }
-      }
-    }
-  }
+  claim if succeeds { ends_when_level(result) }
 
   // These come first, so that a `since` that's after tonight is never blamed on a calendar.
   schedule.check_valid_on(outage.tonight)
@@ -113,6 +104,12 @@ pub fn catch_up(schedule: Schedule, outage: Outage) -> Plan
 // ahead of a supplier waits for it.
 internal fn catch_up_from(schedule: Schedule, firsts: [Int], tonight: Day) -> Plan {
   require firsts.size == schedule.jobs.size
+  claim if succeeds {
+    begins_at(result, schedule, firsts, tonight) and ends_when_level(result)
+  }
+
+  claim if fails CalendarExpired(expired) { outlasts(schedule, firsts, tonight, expired) }
+  claim if fails NoWorkdayLeft(_) { not placing.is_open_at_the_end(schedule) }
 
   planned = planned_firsts(schedule, tonight)
   plan_until_level(schedule, Outage { since: tonight, tonight }, planned, firsts)
@@ -121,6 +118,17 @@ internal fn catch_up_from(schedule: Schedule, firsts: [Int], tonight: Day) -> Pl
 // `planned` is where each job should have stood as the outage began, and `actual` is where it
 // stands tonight.
 fn plan_until_level(schedule: Schedule, outage: Outage, planned: [Int], actual: [Int]) -> Plan {
+  proved require planned.size == actual.size == schedule.jobs.size
+  proved require outage.since <= outage.tonight
+  proved require every ordinary: Plan {
+    if is_usual(ordinary, schedule, outage.since) { stands_at(ordinary, planned, outage.since) }
+  }
+
+  claim if succeeds { begins_at(result, schedule, actual, outage.tonight) }
+  claim if succeeds { ends_when_level(result) and result.recorded.is_empty() }
+  claim if fails CalendarExpired(expired) { outlasts(schedule, actual, outage.tonight, expired) }
+  claim if fails NoWorkdayLeft(_) { not placing.is_open_at_the_end(schedule) }
+
   // This looks twice as far ahead each time, until it finds the night on which the two plans meet.
   var next = outage.tonight, step = 1
   loop {
@@ -179,6 +187,40 @@ pub proof fn repeats_and_skips_no_date(
 // An ordinary plan of the schedule, which lasts until this night or longer.
 pub spec fn is_usual(plan: Plan, schedule: Schedule, night: Int) -> Bool {
   plan.is_ordinary() and identical(plan.schedule, schedule) and night <= plan.nights.last
+}
+
+// It's over on the first night that leaves each job just where any ordinary plan has it.
+pub spec fn ends_when_level(plan: Plan) -> Bool {
+  every ordinary: Plan {
+    if is_usual(ordinary, plan.schedule, plan.nights.last) {
+      (plan.nights.last == days.last_day or progress.agree(plan, ordinary, plan.nights.last))
+        and every night in plan.nights.first..plan.nights.last {
+          not progress.agree(plan, ordinary, night)
+        }
+    }
+  }
+}
+
+// Each job's track begins at its date in `firsts`, and nothing is put on a night that has passed.
+pub spec fn begins_at(plan: Plan, schedule: Schedule, firsts: [Int], tonight: Int) -> Bool {
+  identical(plan.schedule, schedule)
+    and plan.nights.first == tonight
+    and firsts.size == plan.tracks.size
+    and every id, track in plan.tracks {
+      track.first == firsts[id] and every run in track.runs { tonight <= run.night }
+    }
+}
+
+// A catch-up that begins tonight from `firsts` wouldn't be over by the earliest last date.
+pub spec fn outlasts(
+  schedule: Schedule,
+  firsts: [Int],
+  tonight: Int,
+  expired: CalendarExpired,
+) -> Bool {
+  schedule.expires_as(expired)
+    and expired.last_date < days.last_day
+    and lasts_past(schedule, firsts, tonight, expired.last_date)
 }
 
 // The plan begins tonight, with each job at its date in `firsts`.

@@ -24,6 +24,16 @@ pub type Plan {
   claim @is_prompt_from(@nights.first)
   // No plan has a night after the last date of a calendar that a job follows.
   claim @schedule.is_valid_on(@nights.last)
+  claim @recorded.is_empty() or lead_up_to(@recorded, @tracks, @nights.first)
+
+// Each job's history ends where its track begins, and this night lies between their runs.
+pub spec fn lead_up_to(recorded: [History], planned: [Track], night: Int) -> Bool {
+  recorded.size == planned.size and every id, history in recorded {
+    history.end == planned[id].first
+      and (every run in history.runs { run.job == id and run.night <= night })
+      and every run in planned[id].runs { night <= run.night }
+  }
+}
 
 // From this night on, no run is held longer than its suppliers and its calendar make it.
 pub spec fn Plan.is_prompt_from(self, night: Int) -> Bool {
@@ -47,7 +57,7 @@ pub fn Plan.new(take schedule: Schedule, nights: Span) -> Plan
     identical(result.schedule, old schedule) and result.nights == nights
   }
 
-  claim if succeeds { result.is_ordinary() }
+  claim if succeeds { result.is_ordinary() and result.recorded.is_empty() }
 
   schedule.check_valid_on(nights.last)
   firsts = List.filled(schedule.jobs.size, Int(schedule.start))
@@ -69,6 +79,8 @@ internal fn Plan.resume(take schedule: Schedule, firsts: [Int], nights: Span) ->
     every id, track in result.tracks { track.first == firsts[id] }
   }
 
+  claim if succeeds { result.recorded.is_empty() }
+
   // No run that's still to be made is put on a night that has passed.
   claim if succeeds {
     every track in result.tracks {
@@ -81,10 +93,18 @@ internal fn Plan.resume(take schedule: Schedule, firsts: [Int], nights: Span) ->
 }
 
 // Lets the plan's runs wait for those that have been made already.
-internal fn Plan.link_to(edit self, take recorded: List<History>) { @recorded = recorded }
+internal fn Plan.link_to(edit self, take recorded: List<History>) {
+  proved require lead_up_to(recorded, @tracks, @nights.first)
+
+  @recorded = recorded
+}
 
 pub spec fn Plan.has(self, run: Run) -> Bool {
   run.job < @tracks.size and @tracks[run.job].runs.has(run)
+}
+
+pub spec fn Plan.has_recorded(self, run: Run) -> Bool {
+  run.job < @recorded.size and @recorded[run.job].runs.has(run)
 }
 
 // `run` needs a date that `other` produces.
@@ -152,7 +172,7 @@ pub fn Plan.runs(self) -> List<Run> {
 // Lists the runs that produce the dates of one of the plan's runs, whatever night they go on.
 pub fn Plan.waits_for(self, run: Run) -> List<Run> {
   require run.job < @tracks.size
-  claim every link in result { @has(link) and @needs(run, link) }
+  claim every link in result { (@has(link) or @has_recorded(link)) and @needs(run, link) }
   claim if @has(run) {
     every link in result { link.night <= run.night }
   }
@@ -164,6 +184,11 @@ pub fn Plan.waits_for(self, run: Run) -> List<Run> {
         any link in result { link.job == supplier and link.dates.has(day) }
       }
     }
+  }
+
+  // It's linked to every recorded run that it needs, too.
+  claim every other: Run {
+    if @has_recorded(other) and @needs(run, other) { result.has(other) }
   }
 
   var links = List<Run>()

@@ -48,6 +48,8 @@ pub type Record {
   claim every id, history in @histories {
     every run in history.runs { run.job == id and run.night <= @tonight }
   }
+  claim every name, id in @ids { id < @schedule.jobs.size and @schedule.jobs[id].name == name }
+  claim every job in @schedule.jobs { @ids.has(job.name) }
 
 pub type RecordError =
   | before_start(job: Text)
@@ -86,6 +88,9 @@ pub RecordError is Shown {
 
 // Returns a record in which no job has covered anything.
 pub fn Record.new(take schedule: Schedule, tonight: Day) -> Record {
+  claim identical(result.schedule, old schedule) and result.tonight == tonight
+  claim every history in result.histories { history.end == result.schedule.start }
+
   var ids = Map<Text, JobId>()
   for id, job in schedule.jobs { ids[job.name] = id }
 
@@ -110,9 +115,63 @@ pub fn Record.restore(edit self, entry: Entry) fails RecordError {
   }
 }
 
+// The run goes on from where job `id` has got to, and keeps the rules of that job.
+pub spec fn Record.allows(self, id: Int, run: FinishedRun) -> Bool {
+  (job, history) = (@schedule.jobs[id], @histories[id])
+  run.dates.first == history.end
+    and run.dates.last <= run.night <= @tonight
+    and (if history.runs.last() is some(previous) { previous.night <= run.night })
+    and job.calendar.is_open(run.night)
+    and (not job.respects_month_ends or days.is_same_month(run.dates.first, run.dates.last))
+    and every supplier in @schedule.suppliers[id] {
+      every day in run.dates.first..run.dates.last + 1 {
+        @histories[supplier].has_covered(day, run.night)
+      }
+    }
+}
+
 // Adds a run that has just finished, which needn't be due or whole. Returns true if the caller has
 // to store its entry, and false if it's recorded already.
 pub fn Record.finish(edit self, run: FinishedRun) -> Bool fails RecordError {
+  claim identical(@schedule, old @schedule) and @tonight == old @tonight
+  claim if succeeds {
+    any job in @schedule.jobs { job.name == run.job }
+  }
+
+  // It accepts a retry, or a run that's allowed, and nothing else.
+  claim every id, job in @schedule.jobs {
+    if job.name == run.job {
+      if (old @histories)[id].runs.has(run.of_job(id)) {
+        succeeds and not result
+      } else if (old self).allows(id, run) {
+        succeeds and result
+      } else {
+        fails
+      }
+    }
+  }
+
+  // A refusal or a retry changes nothing. Otherwise the run is added, and no other is touched.
+  claim if fails or not result { identical(self, old self) }
+  claim if succeeds and result {
+    every id, before in old @histories {
+      if @schedule.jobs[id].name == run.job {
+        @histories[id].runs == before.runs + [run.of_job(id)]
+          and @histories[id].first == before.first
+          and @histories[id].end == run.dates.last + 1
+      } else {
+        identical(@histories[id], before)
+      }
+    }
+  }
+
+  // A job that has moved on isn't ahead of any supplier.
+  claim every id, history in @histories {
+    if history.end != (old @histories)[id].end {
+      every supplier in @schedule.suppliers[id] { history.end <= @histories[supplier].end }
+    }
+  }
+
   id = @ids.get(run.job) else fail RecordError.unknown_job(run.job)
   if @histories[id].runs.has(run.of_job(id)) { return false }
 
@@ -163,6 +222,11 @@ fn Record.check_keeps_rules(self, id: JobId, run: FinishedRun) {
 
 // Names the job's suppliers that the record doesn't show covering all these dates by this night.
 internal fn Record.suppliers_behind(self, id: JobId, dates: Span, night: Day) -> List<Text> {
+  require id < @histories.size
+  claim result.is_empty() == every supplier in @schedule.suppliers[id] {
+    every day in dates.first..dates.last + 1 { @histories[supplier].has_covered(day, night) }
+  }
+
   @schedule.suppliers[id]
     .filter(supplier => not @histories[supplier].shows_covered(dates, night))
     .map(supplier => @schedule.jobs[supplier].name)
