@@ -106,6 +106,9 @@ pub fn Record.new(take schedule: Schedule, tonight: Day) -> Record {
 // Takes in the next of the stored entries, and ignores one whose job has been removed. It isn't
 // judged by its job's calendar, suppliers or month ends, which may have been edited since.
 pub fn Record.restore(edit self, entry: Entry) fails RecordError {
+  claim identical(@schedule, old @schedule) and @tonight == old @tonight
+  claim if fails { identical(self, old self) }
+
   match entry {
     :covered(job, last) => if @ids.get(job) is some(id) { @restore_covered(id, last) }
     :finished(run) => if @ids.get(run.job) is some(id) {

@@ -1,0 +1,75 @@
+// Proves that what tonight's plan lists can be recorded in that order. Nothing here runs.
+import ./backlog
+import ./plans { Plan }
+import ./records { FinishedRun, Record }
+import ./tracks { Run }
+
+// This isn't a lemma, since a claim can't make a call that edits the record.
+pub fn accepts_in_order(edit record: Record, plan: Plan) -> Bool {
+  proved require backlog.goes_on_from(plan, record) and plan.nights.last == record.tonight
+  claim succeeds and result
+
+  runs = plan.runs()
+  for done, run in runs {
+    invariant identical(record.schedule, plan.schedule) and record.tonight == plan.nights.last
+    invariant has_reached(record, plan, runs, done)
+
+    finished = FinishedRun {
+      night: run.night,
+      job: plan.schedule.jobs[run.job].name,
+      dates: run.dates,
+    }
+
+    proof is_recorded_first(record, plan, runs, done, run.job, run.dates.first - 1)
+    prove record.histories[run.job].end == run.dates.first
+    prove every supplier in plan.schedule.suppliers[run.job] {
+      run.dates.last < record.histories[supplier].end
+    } by {
+      is_recorded_first(record, plan, runs, done, supplier, run.dates.last)
+    }
+
+    prove record.allows(run.job, finished)
+    if not record.finish(finished) { return false }
+  }
+
+  true
+}
+
+// The record has the dates from before the plan and those of the first `done` runs, and none of the
+// other runs' dates.
+spec fn has_reached(record: Record, plan: Plan, runs: [Run], done: Int) -> Bool {
+  record.histories.size == plan.tracks.size and every id, history in record.histories {
+    plan.tracks[id].first <= history.end and every i, run in runs {
+      if run.job == id {
+        if i < done { run.dates.last < history.end } else { history.end <= run.dates.first }
+      }
+    }
+  }
+}
+
+// A date that the next run builds on, of its own job or of a supplier, is in the record already.
+proof fn is_recorded_first(
+  record: Record,
+  plan: Plan,
+  runs: [Run],
+  done: Size,
+  id: Size,
+  day: Int,
+) {
+  require runs == plan.runs()
+  require done < runs.size and id < plan.tracks.size and has_reached(record, plan, runs, done)
+  require plans.lead_up_to(plan.recorded, plan.tracks, plan.nights.first)
+  require (id == runs[done].job and day == runs[done].dates.first - 1)
+    or (plan.schedule.suppliers[runs[done].job].has(id) and day == runs[done].dates.last)
+  claim day < record.histories[id].end
+
+  track = plan.tracks[id]
+  prove track.has_covered(day, runs[done].night)
+  if track.first <= day {
+    tracks.has_run(track, day)
+    if track.runs.first_where(run => run.dates.has(day)) is some(earlier) {
+      prove earlier.job == id and runs.has(earlier)
+      if runs.find(earlier) is some(at) { prove at < done }
+    }
+  }
+}
