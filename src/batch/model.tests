@@ -529,3 +529,13 @@ test "what tonight lists can be recorded in order, and each run then leaves the 
     expect backlog.tonight(record).runs() == runs[i + 1..]
   }
 }
+
+test "a new record has each job where the model's earlier nights leave it" (
+  sketches: Sketches,
+  offset: Offset,
+) {
+  listed = jobs_of(sketches)
+  model = lived_through(listed, date_at(offset - 1))
+  expect records.begin(Schedule(date_at(0).day_number(), listed), date_at(offset).day_number())
+    == model.jobs.map(job => records.Entry.covered(job.name, model.reached(job.name).day_number()))
+}
