@@ -171,7 +171,7 @@ proof fn agree_tonight(a: Plan, b: Plan, count: Size, night: Int) {
     prove every day: Int {
       if a.tracks[id].has_covered(day, night) { b.tracks[id].has_covered(day, night) }
     } by {
-      keeps_up(a, b, id, day, night)
+      keeps_up(a, b, id, day, night)  // The job has the same inputs in `b`.
     }
 
     // The same goes the other way around.

@@ -63,13 +63,8 @@ proof fn is_recorded_first(
     or (plan.schedule.suppliers[runs[done].job].has(id) and day == runs[done].dates.last)
   claim day < record.histories[id].end
 
+  // Either it's from before the plan, or one of tonight's runs has it, and that's listed earlier.
   track = plan.tracks[id]
   prove track.has_covered(day, runs[done].night)
-  if track.first <= day {
-    tracks.has_run(track, day)
-    if track.runs.first_where(run => run.dates.has(day)) is some(earlier) {
-      prove earlier.job == id and runs.has(earlier)
-      if runs.find(earlier) is some(at) { prove at < done }
-    }
-  }
+  if track.first <= day { tracks.has_run(track, day) }
 }
