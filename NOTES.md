@@ -86,4 +86,5 @@
 - `finished` keeps the record's text as it is, and ends its last line if that has no line break.
 - A NIGHT or DATES on the command line that can't be read exits with 2, as does a record that can't
   be read or isn't UTF-8. `2027-01-09..2027-01-09` is the same as `2027-01-09`.
-- After an exit with 3, the record has the whole line or none of it, so the command can be repeated.
+- If `finished` exits with 3, the record has the whole line or none of it. It waits as long as it
+  takes for its turn, and says so on standard error after ten seconds.

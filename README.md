@@ -2,7 +2,8 @@
 
 Decides which batch jobs run each night, which dates each run covers and which earlier runs it has
 to wait for. After an outage, it lists the catch-up runs in order. It's a library, in src/batch/,
-with a small command. It only plans: it starts no jobs and saves nothing.
+with a small command. It starts no jobs, and all that it saves is a record of the runs that have
+finished, if you keep one.
 
 ## The command
 
@@ -39,8 +40,8 @@ For a job that got further, or not as far, give the last date that it covered wi
     nightly: back on plan after the night of 2027-01-11
 
 The list includes the ordinary runs of those nights. **Follow it in place of `tonight` until it's
-over,** since `plan` and `tonight` assume that every earlier night went as the file says. The
-program keeps no record of what has run, so:
+over,** since `plan` and `tonight` assume that every earlier night went as the file says. Without
+`--record`, which is described below, the program doesn't know what has run, so:
 - Keep the list. If you ask again, as after a second outage, give a `--done` for each job that has
   run since `--since`, or its runs are listed again.
 - Once it's over, an `after` line still shows a caught-up run as it was first planned. Match it by
@@ -49,8 +50,82 @@ program keeps no record of what has run, so:
   each job that it affects. Adding a job does that, and a new holiday can: closing a month's last
   workday moves `on workday 1 from end` to the workday before.
 
-The exit code is 1 if the schedule, the nights or the outage are refused, 2 for a bad command line
-or a file that can't be read, and 3 if output was lost. A closed pipe ends it by SIGPIPE.
+The exit code is 1 if the schedule, the nights, the outage, the record or a run is refused, 2 for a
+bad command line or a file that can't be read, and 3 if output was lost or the record can't be
+saved. A closed pipe ends it by SIGPIPE.
+
+## A failed night, with a record
+
+Begin a record once, as if every night before `--since` went as planned. Then report each run with
+`finished`, giving its night, job and dates. On Friday the claims finish, but the premiums fail.
+
+    $ S=examples/insurer.schedule
+    $ tmp/main begin-record $S --record runs.txt --since 2027-01-08
+    $ tmp/main finished $S 2027-01-08 claims 2027-01-08 --record runs.txt --at 2027-01-08T20:00:00-05:00
+
+On Saturday, `status` shows each job's next run, and whether it's `closed`, `waits for` suppliers or
+is `ready`. `tonight` lists just what can run.
+
+    $ tmp/main status $S --record runs.txt --at 2027-01-09T20:00:00-05:00
+    premiums 2027-01-08 (due 2027-01-08) closed
+    claims 2027-01-09 ready
+    reserves 2027-01-08 (due 2027-01-08) waits for premiums
+    close up to date
+    $ tmp/main tonight $S --record runs.txt --at 2027-01-09T20:00:00-05:00
+    2027-01-09 claims 2027-01-09
+
+The weekend's claims finish. On Monday the bank is open, and the missed runs are in the list, with
+links to the runs that were really made. `catch-up --record` would have shown that on Saturday.
+
+    $ MONDAY="--record runs.txt --at 2027-01-11T20:00:00-05:00"
+    $ tmp/main finished $S 2027-01-09 claims 2027-01-09 $MONDAY
+    $ tmp/main finished $S 2027-01-10 claims 2027-01-10 $MONDAY
+    $ tmp/main tonight $S $MONDAY
+    2027-01-11 premiums 2027-01-08 (due 2027-01-08)
+    2027-01-11 premiums 2027-01-09..2027-01-11
+    2027-01-11 claims 2027-01-11
+    2027-01-11 reserves 2027-01-08 (due 2027-01-08)
+      after premiums 2027-01-08 on 2027-01-11
+      after claims 2027-01-08 on 2027-01-08
+    ...
+    $ tmp/main finished $S 2027-01-11 premiums 2027-01-08 $MONDAY
+    $ tmp/main finished $S 2027-01-11 premiums 2027-01-09..2027-01-11 $MONDAY
+    $ tmp/main finished $S 2027-01-11 claims 2027-01-11 $MONDAY
+    $ tmp/main finished $S 2027-01-11 reserves 2027-01-08..2027-01-11 $MONDAY
+    $ tmp/main status $S $MONDAY
+    premiums up to date
+    claims up to date
+    reserves up to date
+    close up to date
+
+A run needn't be due or whole, and here four days of reserves were run by hand as one. `finished`
+refuses a run if:
+- its job is unknown, or it doesn't begin on that job's first uncovered date;
+- its night is after tonight, before the job's previous run, or closed in its calendar;
+- a date is after its night, or the record doesn't show every supplier covering it by then;
+- it crosses a month end that the job respects.
+
+A run that's already recorded, with the same night and dates, succeeds and changes nothing. So
+repeat the command after a crash, or an exit with 3.
+
+## The record's file
+
+Comments and blank lines are as in a schedule. A job with no line has covered nothing.
+
+| Line | Meaning |
+|-|-|
+| `covered claims 2027-01-07` | Only as a job's first line. How far it had got before the record began. No run is linked to these dates |
+| `2027-01-11 premiums 2027-01-09..2027-01-11` | A finished run's night, job and dates |
+
+A line is refused, with its number, if it's malformed, skips or repeats a job's dates, or goes past
+tonight. You can edit jobs and calendars freely: a removed job's lines are ignored, old runs aren't
+judged again, and a job that's ahead of a new supplier waits for it. A new job begins at the
+schedule's start, unless you give it a `covered` line.
+
+`finished` replaces the whole file, so it needs to write in the file's folder. Those that run on one
+machine take turns. An editor doesn't, so edit the file only while no job is finishing. With a
+year's record of 1,000 daily jobs, each command takes about a tenth of a second. `begin-record` and
+`catch-up` also plan from the schedule's start, which adds about 0.3 seconds for every ten years.
 
 ## The schedule file
 
@@ -95,6 +170,12 @@ the number that `time.Date.day_number` gives.
 | `Schedule(start, jobs)`, `schedule_files.parse(text)` | A schedule, from values or from a file's text |
 | `Plan(schedule, nights)` | The plan for some nights |
 | `outages.catch_up(schedule, outage)` | The plan from tonight until an outage is made up |
+| `records.begin(schedule, since)` | The entries that begin a record. An `Entry` is one line's worth, for you to store |
+| `Record(schedule, tonight)`, `record.restore(entry)` | A record as of tonight, from your stored entries in order |
+| `record.finish(run)` | True if the `FinishedRun` is new, so that you have to store its entry, and false for a retry |
+| `record_files.parse(text, schedule, tonight)`, `record_files.append(edit text, entry)` | A record from a file's text, and that text with one more line |
+| `backlog.tonight(record)`, `backlog.catch_up(record)` | The plan of what's left tonight, or until it's all made up |
+| `backlog.status(record)` | Each job's next run, and whether it's ready |
 | `plan.runs()`, `plan.waits_for(run)` | A plan's runs in order, and the runs that one waits for |
 | `BusinessClock.date_at(now)` | The business date at a moment |
 
@@ -126,8 +207,8 @@ that return. Indexes and arithmetic that aren't proved safe are checked at run t
   dates up to that cutoff, or up to the month's end if the job respects month ends. Such a job never
   covers two months in one run.
 - A run is never on an earlier night, or earlier in the list, than a run that supplies its dates.
-  It's linked to a run for each date that it needs, unless that was done before a catch-up began,
-  and to no other runs.
+  It's linked to a run for each date that it needs, unless that was done before a catch-up began
+  and isn't in a recorded run, and to no other runs.
 - A run goes on a workday of its calendar, no sooner than it's due, and covers no later date.
 - None of its nights is after the last date of a calendar that a job follows.
 
@@ -145,6 +226,18 @@ that return. Indexes and arithmetic that aren't proved safe are checked at run t
   December 31, 9999, nothing else refuses an outage or a plan, apart from a calendar's last date.
   For other calendars, it's only tested that they fail just when the workdays run out at the end of
   9999.
+
+**Proved of a record in memory**
+- A job's recorded runs cover each date exactly once, from where they begin to where they end, and
+  none goes past tonight.
+- `finish` accepts just a retry, or a run that breaks none of the rules listed above. It adds that
+  run and touches no other, and its job is then ahead of no supplier. A retry or a refusal changes
+  nothing.
+- Tonight's plan and a catch-up begin each job just where the record leaves it, so they list no
+  recorded date. They link a run to every recorded run that it needs, and all that's proved of every
+  plan holds of them. The catch-up is over on the first night that leaves every job where the
+  ordinary plan has it, or else when the year 9999 ends.
+- `finish` accepts every run of tonight's plan, as new, in the order in which they're listed.
 
 **Proved of last dates**
 - A last date is a month's last day, and `MonthEnd` accepts every such day.
@@ -169,6 +262,12 @@ that return. Indexes and arithmetic that aren't proved safe are checked at run t
   a run that was really made. What's proved of links is about one plan's own runs.
 - Reading the file, by examples and by reading back generated schedules. That includes that a name
   is read whole, and that a job gets every supplier that its `needs` lines name.
+- That the record's file loses no accepted run and never has half of one. Simulations try a kill, a
+  power loss and a failing disk at each file operation, and commands that run at once.
+- Reading and writing the record's lines, and what `restore` makes of each entry, including which it
+  refuses or ignores. That's by examples, and by reading back generated entries.
+- Where a new record has each job, each job's status, the order of links, and that tonight's plan is
+  the catch-up's first night. These are compared with the model, on generated schedules and records.
 - The command's arguments, output, messages and exit codes, by examples. Scripts run the built
-  program on 1,000 jobs, on 10,000 years and with a full disk, and use the library from another
-  project.
+  program on 1,000 jobs, on 10,000 years, with a full disk and with 60 commands at once on a year's
+  record, and use the library from another project.

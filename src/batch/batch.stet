@@ -4,5 +4,7 @@
 // - `jobs`, `rules`, `calendars` and `days` describe the jobs, and `schedules` puts them together.
 // - `schedule_files` reads a schedule from text.
 // - `plans` plans some nights, and `outages` plans a catch-up. Their runs are in `tracks`.
+// - `records` keeps the runs that have finished in `histories`, and `record_files` has their text.
+// - `backlog` says what a record leaves to run.
 // - `clocks` finds the business date.
 pub module
