@@ -1,11 +1,9 @@
 # Notes
 
 ## Open questions about the spec
-- May `start` be edited once there's a record? The ticket only protects edits to jobs and calendars.
-  For now a line is refused if it's `covered` to before the eve of the start, as `--done` is, or if
-  it's a job's first and its run doesn't begin on the start. So moving `start` can spoil a record.
-- Should `finished` refuse a night after its calendar's last date? The ticket doesn't list that, so
-  for now it goes by the weekdays and holidays that the calendar has.
+- May a run be taken back once another job has run on its dates? The ticket doesn't list that
+  refusal, but the other job's run would then come before the one that supplies it, against rule 2,
+  and would never be owed again. So for now it's refused until that run has been taken back.
 
 ## Rules that must always hold
 1. Each job's runs cover every date exactly once, weekends and holidays included.
@@ -20,12 +18,16 @@
 10. A calendar's last date can only refuse an answer. It never moves, cuts or drops a run or a link.
 11. `finished` never lets a job repeat or skip a date, or get ahead of a supplier.
 12. What `tonight --record` lists can always be recorded in that order, and a recorded date is never
-    listed to run again.
-13. A run that `finished` accepted is never lost, and none is half recorded, even if many jobs finish
-    at once or the machine crashes.
+    listed to run again unless its run is taken back.
+13. A run that `finished` accepted stays recorded until it's taken back, and none is half recorded or
+    half taken back, even if many commands run at once or the machine crashes.
 14. Editing jobs or calendars never spoils a record. Rules 2 to 4 judge a run when it's planned or
     recorded, and never again.
 15. A refusal lists nothing, and leaves the record as it was.
+16. Only a job's last recorded run can be taken back, by its exact night and dates, and never from
+    under a recorded run that it supplied.
+17. Once a run is taken back, every answer is as if it had never been recorded. Its line stays where
+    it is, behind `# taken back: `.
 
 ## Other rules that a user would notice
 - A run that's due before its supplier has run is held, and isn't cut short. It keeps its dates, and
@@ -46,7 +48,8 @@
 - A rule that counts workdays is refused in a file unless the job follows a calendar.
 - Words are separated by ASCII white space. A no-break space is part of its word, so a `#` after one
   doesn't begin a comment.
-- Lines end with LF or CR LF. A comment that goes on past another kind of line break is refused.
+- Lines end with LF or CR LF. A comment that goes on past another kind of line break is refused,
+  except in a record where it's `# taken back: ` and then a run's well-formed line.
 - A calendar has just the holidays that are listed, so a year with none listed has none.
 - A calendar may have one last date, which has to be a month's last day. Without one it has no end.
   Holidays after it are accepted, and a calendar that no job follows stops nothing.
@@ -86,5 +89,12 @@
 - `finished` keeps the record's text as it is, and ends its last line if that has no line break.
 - A NIGHT or DATES on the command line that can't be read exits with 2, as does a record that can't
   be read or isn't UTF-8. `2027-01-09..2027-01-09` is the same as `2027-01-09`.
-- If `finished` exits with 3, the record has the whole line or none of it. It waits as long as it
-  takes for its turn, and says so on standard error after ten seconds.
+- `finished` accepts a night after its calendar's last date, by the weekdays and holidays that the
+  calendar has. A last date doesn't stop `take-back` either.
+- A run has supplied another if that one's job needs it in today's schedule, they share a date, and
+  the other went on the same night or later. So a job that got ahead of a new supplier on an earlier
+  night, or under `covered`, doesn't stop the supplier's run from being taken back.
+- `take-back` refuses a removed job as unknown. Its mark goes before a line's indentation and after a
+  byte order mark, and nothing else in the text changes.
+- If `finished` or `take-back` exits with 3, the record has the whole change or none of it. Each
+  waits as long as it takes for its turn, and says so on standard error after ten seconds.

@@ -122,6 +122,9 @@ tonight. You can edit jobs and calendars freely: a removed job's lines are ignor
 judged again, and a job that's ahead of a new supplier waits for it. A new job begins at the
 schedule's start, unless you give it a `covered` line.
 
+**Moving `start` may spoil a record.** A job's first line is refused if it's `covered` to before the
+eve of the new start, or if it's a run that doesn't begin on the new start.
+
 `finished` replaces the whole file, so it needs to write in the file's folder. Those that run on one
 machine take turns. An editor doesn't, so edit the file only while no job is finishing. With a
 year's record of 1,000 daily jobs, each command takes about a tenth of a second. `begin-record` and
