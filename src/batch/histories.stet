@@ -25,6 +25,12 @@ internal fn History.push(edit self, run: Run) {
   @end = run.dates.last + 1
 }
 
+// Removes the last run, so that its dates are uncovered again.
+internal fn History.pop(edit self) {
+  run = @runs.pop() else panic("only a recorded run is taken back")
+  @end = run.dates.first
+}
+
 // Returns the runs that cover any of these dates.
 pub fn History.covering(self, dates: Span) -> [Run] {
   claim every run in result { @runs.has(run) and run.dates.overlaps(dates) }

@@ -9,6 +9,8 @@ import ./tracks { Run }
 
 pub data FinishedRun { night: Day, job: Text, dates: Span }
 
+fn FinishedRun.label(self) -> Text { "{@job} {@dates} on {date_of(@night)}" }
+
 fn FinishedRun.of_job(self, id: JobId) -> Run {
   Run { job: id, dates: @dates, due: @night, night: @night }
 }
@@ -40,7 +42,7 @@ pub type Record {
   pub readonly tonight: Day,
   pub readonly histories: List<History>,
   ids: Map<Text, JobId>,  // `schedule.find` is too slow to call for every entry.
-  has_entry: List<Bool>,
+  has_covered_entry: List<Bool>,
 } where histories.size == schedule.jobs.size
   claim every history in @histories { @schedule.start <= history.first }
   // Nothing in it goes past tonight.
@@ -63,6 +65,11 @@ pub type RecordError =
   | after_its_night(date: Day, night: Day)
   | ahead_of_suppliers(run: FinishedRun, suppliers: List<Text>)
   | crosses_month_end(job: Text, dates: Span)
+  | not_recorded(FinishedRun)
+  | before_record(job: Text, date: Day)
+  | not_exact(recorded: FinishedRun)
+  | not_last(last: FinishedRun)
+  | has_supplied(run: FinishedRun, jobs: List<Text>)
 
 pub RecordError is Shown {
   fn text(self) -> Text {
@@ -82,6 +89,14 @@ pub RecordError is Shown {
         "the record doesn't show {suppliers.join(" or ")} covering {run.dates} "
           + "by the night of {date_of(run.night)}, as {run.job} needs"
       :crosses_month_end(job, dates) => "{job} respects month ends, but {dates} crosses one"
+      :not_recorded(run) => "{run.label()} isn't recorded, or has been taken back already"
+      :before_record(job, date) =>
+        "{job} covered {date_of(date)} before the record began, so there's no run to take back"
+      :not_exact(recorded) =>
+        "a run is taken back by its exact night and dates, and the record has {recorded.label()}"
+      :not_last(last) => "only a job's last run can be taken back, and that's {last.label()}"
+      :has_supplied(run, jobs) => "{run.label()} has supplied {jobs.join(" and ")}, "
+        + "whose runs of those dates have to be taken back first"
     }
   }
 }
@@ -96,7 +111,7 @@ pub fn Record.new(take schedule: Schedule, tonight: Day) -> Record {
 
   Record {
     histories: List.filled(schedule.jobs.size, History(schedule.start)),
-    has_entry: List.filled(schedule.jobs.size, false),
+    has_covered_entry: List.filled(schedule.jobs.size, false),
     schedule,
     tonight,
     ids,
@@ -184,15 +199,30 @@ pub fn Record.finish(edit self, run: FinishedRun) -> Bool fails RecordError {
   true
 }
 
+// Takes back a job's last run, so that its dates are owed again. The caller has to drop its stored
+// entry. Any run that it supplied has to go first, or that would come before its supplier.
+pub fn Record.take_back(edit self, run: FinishedRun) fails RecordError {
+  id = @ids.get(run.job) else fail RecordError.unknown_job(run.job)
+  @check_is_last(id, run)
+
+  supplied = @jobs_supplied(id, run)
+  if not supplied.is_empty() { fail RecordError.has_supplied(run, supplied) }
+
+  @histories[id].pop()
+}
+
 fn Record.restore_covered(edit self, id: JobId, last: Day) {
   job = @schedule.jobs[id].name
   eve = @schedule.start - 1
-  if @has_entry[id] { fail RecordError.covered_too_late(job) }
+  if @has_covered_entry[id] or not @histories[id].runs.is_empty() {
+    fail RecordError.covered_too_late(job)
+  }
+
   if last < eve { fail RecordError.before_start(job) }
   if last > max(eve, @tonight) { fail RecordError.after_tonight(last) }
 
   @histories[id] = History(last + 1)
-  @has_entry[id] = true
+  @has_covered_entry[id] = true
 }
 
 // Refuses a run that doesn't begin on its job's first uncovered date, or that goes past tonight.
@@ -240,5 +270,41 @@ fn Record.push(edit self, id: JobId, run: FinishedRun) {
   proved require max(run.night, run.dates.last) <= @tonight
 
   @histories[id].push(run.of_job(id))
-  @has_entry[id] = true
+}
+
+// Refuses anything but the job's last run, and says what the record has for those dates.
+fn Record.check_is_last(self, id: JobId, run: FinishedRun) {
+  history = @histories[id]
+  if history.runs.last() is some(last) {
+    if last == run.of_job(id) { return }
+    if history.runs.has(run.of_job(id)) { fail RecordError.not_last(@as_finished(last)) }
+  }
+
+  if history.covering(run.dates).last() is some(other) {
+    fail RecordError.not_exact(@as_finished(other))
+  }
+
+  if @schedule.start <= run.dates.first < history.first {
+    fail RecordError.before_record(run.job, run.dates.first)
+  }
+
+  fail RecordError.not_recorded(run)
+}
+
+fn Record.as_finished(self, run: Run) -> FinishedRun {
+  FinishedRun { night: run.night, job: @schedule.jobs[run.job].name, dates: run.dates }
+}
+
+// Names the jobs with a recorded run that this one supplied. A run from an earlier night can't have
+// used it, and was made before its job needed this one.
+fn Record.jobs_supplied(self, id: JobId, run: FinishedRun) -> List<Text> {
+  var names = List<Text>()
+  for other, history in @histories {
+    if @schedule.suppliers[other].has(id)
+        and history.covering(run.dates).any(later => run.night <= later.night) {
+      names.push(@schedule.jobs[other].name)
+    }
+  }
+
+  names
 }
