@@ -12,7 +12,17 @@ pub ParseError is Shown {
 
 pub data Line { number: Int, words: List<Str> }
 
-pub fn split(text: Str) -> List<Str> { text.trim_prefix("\u{feff}").lines() }
+const byte_order_mark = "\u{feff}"
+
+pub fn split(text: Str) -> List<Str> { text.trim_prefix(byte_order_mark).lines() }
+
+// Returns where the line at this index of `split` begins, which is after any byte order mark.
+pub fn start_of(text: Str, index: Size) -> Int {
+  var start = 0
+  for _ in 0..index { start += text[start..].find_or_end('\n') + 1 }
+  while index == 0 and text[start..].starts_with(byte_order_mark) { start += byte_order_mark.size }
+  start
+}
 
 // A line that's blank, or has only a comment, has no words.
 pub fn Line.new(number: Int, raw: Str) -> Line {

@@ -3,14 +3,17 @@ pub module
 
 import ./days { Day, Span, date_of }
 import ./file_lines { Line, parse_day }
-import ./records { Entry, FinishedRun, Record }
+import ./records { Entry, FinishedRun, Record, RecordError }
 import ./schedules { Schedule }
 
 pub type ParseError = file_lines.ParseError
 
+const taken_back_mark = "# taken back: "
+
 pub fn parse(text: Str, take schedule: Schedule, tonight: Day) -> Record fails ParseError {
   var record = Record(schedule, tonight)
   for index, raw in file_lines.split(text) {
+    if is_taken_back(index + 1, raw) { continue }
     line = Line(index + 1, raw)
     if line.words.is_empty() { continue }
     entry = parse_entry(line)
@@ -18,6 +21,18 @@ pub fn parse(text: Str, take schedule: Schedule, tonight: Day) -> Record fails P
   }
 
   record
+}
+
+// A run's line may have a character that an ordinary comment is refused for, such as a form feed
+// between its words. Taking it back mustn't spoil the record.
+fn is_taken_back(number: Int, raw: Str) -> Bool {
+  raw.strip_prefix(taken_back_mark) is some(rest) and run_on_line(number, rest) is not none
+}
+
+// Returns none for any other line, whether or not that's well formed.
+fn run_on_line(number: Int, raw: Str) -> FinishedRun? {
+  entry = parse_entry(Line(number, raw)) catch _ { return none }
+  if entry is :finished(run) { run } else { none }
 }
 
 fn parse_entry(line: Line) -> Entry {
@@ -59,4 +74,19 @@ fn as_word(job: Str) -> Str {
   }
 
   job
+}
+
+// Turns the line of a run that `Record.take_back` has accepted into a comment, and leaves the rest
+// of the text as it is.
+pub fn mark_taken_back(edit text: Text, run: FinishedRun) fails RecordError {
+  index = find_line(text, run) else fail RecordError.not_recorded(run)
+  text.insert(file_lines.start_of(text, index), taken_back_mark)
+}
+
+fn find_line(text: Str, run: FinishedRun) -> Size? {
+  for index, raw in reverse file_lines.split(text) {
+    if run_on_line(index + 1, raw) == run { return index }
+  }
+
+  none
 }

@@ -1,4 +1,4 @@
-import ./helpers { day, insurer }
+import ./helpers { day, insurer, span }
 import ./jobs { Job }
 
 fn record(text: Str) -> Record { parse(text, insurer(), day("2027-01-12")) }
@@ -125,4 +125,40 @@ test "an entry that's written reads back the same" (
   var expected = Record(schedule, days.last_day)
   expected.restore(entry)
   expect parse(text, schedule, days.last_day) == expected
+}
+
+fn first_claims() -> FinishedRun {
+  FinishedRun { night: day("2027-01-02"), job: "claims", dates: span("2027-01-01", "2027-01-01") }
+}
+
+test "a run's line is marked where it is, however it was written, and then reads as nothing" {
+  line = each(
+    "2027-01-02 claims 2027-01-01",
+    "  2027-01-02\tclaims 2027-01-01..2027-01-01  # from the first feed",
+    "\u{c}2027-01-02\rclaims 2027-01-01\r# by hand",
+  )
+  before = each(
+    "",
+    "\u{feff}",
+    "\u{feff}\u{feff}",
+    "\u{feff}# é\r\n\n# taken back: 2027-01-02 claims 2027-01-01\n",
+  )
+  after = each(
+    "",
+    "\r\n# 2027-01-02 claims 2027-01-01\r\n",
+    "\n2027-01-02 close 2027-01-01 # 2027-01-02 claims 2027-01-01",
+  )
+
+  var text = "{before}{line}{after}"
+  expect record(text) != record("{before}{after}")
+  mark_taken_back(edit text, first_claims())
+  expect mark_taken_back(edit text, first_claims()) fails :not_recorded(_)
+  expect text == "{before}# taken back: {line}{after}"
+  expect record(text) == record("{before}{after}")
+}
+
+test "a line that's taken back can't hide another" {
+  rest = each("a note", "2027-01-02 claims 2027-01-01", "2027-01-02 claims 2027-01-01 # a note")
+  expect refusal("# taken back: {rest}\r2027-01-02 close 2027-01-01")
+    == "line 1: this comment has a line break in it that isn't LF or CR LF"
 }
