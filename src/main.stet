@@ -21,6 +21,8 @@ type Command =
   | begin_record(schedule: cli.File, NewRecord)  // create a record of the runs that have finished
   // add a run that has finished to the record
   | finished(schedule: cli.File, night: Date, job: cli.AnyText, dates: Span, RecordNow)
+  // take back a job's last recorded run, so that it can be made again
+  | take_back(schedule: cli.File, night: Date, job: cli.AnyText, dates: Span, RecordNow)
   | status(schedule: cli.File, RecordNow)  // say what each job has to run next, and if it can
 
 data Period {
@@ -127,11 +129,14 @@ fn carry_out(command: Command) {
     }
     :status(file, options) => print_status(load_record(load(file), options.record, options.at))
     :begin_record(file, options) => begin_record(load(file), options)
-    :finished(file, night, job, dates, options) => record_run(
-      load(file),
-      FinishedRun { night: night.day_number(), job: job.text(), dates },
-      options,
-    )
+    :finished(file, night, job, dates, options) => {
+      run = FinishedRun { night: night.day_number(), job: job.text(), dates }
+      change_record(load(file), :finish(run), options)
+    }
+    :take_back(file, night, job, dates, options) => {
+      run = FinishedRun { night: night.day_number(), job: job.text(), dates }
+      change_record(load(file), :take_back(run), options)
+    }
   }
 }
 
@@ -167,9 +172,11 @@ fn begin_record(loaded: ScheduleFile, options: NewRecord) {
   }
 }
 
+type Change = finish(FinishedRun) | take_back(FinishedRun)
+
 // Updates take turns, and replace the whole file. A line that was added in place could be torn by a
 // crash, and `2027-01-09..2027-01-11` cut short may still read as a run.
-fn record_run(loaded: ScheduleFile, run: FinishedRun, options: RecordNow) {
+fn change_record(loaded: ScheduleFile, change: Change, options: RecordNow) {
   path = options.record.path()
 
   // An update's failure doesn't tell reading from saving, so this tries a read first.
@@ -178,7 +185,14 @@ fn record_run(loaded: ScheduleFile, run: FinishedRun, options: RecordNow) {
     bytes = saved else fail io.error(path, :missing)
     var text: Text = bytes.utf8() else fail io.error(path, :not_utf8)
     var record = parse_record(loaded, text, options.at)
-    if record.finish(run) { record_files.append(edit text, :finished(run)) }
+    match change {
+      :finish(run) => if record.finish(run) { record_files.append(edit text, :finished(run)) }
+      :take_back(run) => {
+        record.take_back(run)
+        record_files.mark_taken_back(edit text, run)
+      }
+    }
+
     text.into_bytes()
   }) catch io.Error(e) {
     if e.reason is :missing | :not_utf8 { fail e }

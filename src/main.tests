@@ -356,7 +356,7 @@ test "finished keeps the record's text, and doesn't add to its last line" with s
   })
 }
 
-test "finished can name any job that the file can" with scenarios {
+test "finished and take-back can name any job that the file can" with scenarios {
   with_tool(() => {
     marks = List.filled_by(94, i => Char(u8(33 + i))) + ['é', '\u{a0}', '\u{2028}']
     for name in marks.map(mark => "{mark}a{mark}".replace("#a", "a")) + ["covered", "2027-01-01"] {
@@ -365,6 +365,11 @@ test "finished can name any job that the file can" with scenarios {
       command = "finished daily 2027-01-08 {shlex.join([name])} 2027-01-08 {on_friday}"
       for _ in 0..2 { expect run_command(command) == CommandResult {} }
       expect read_file("runs") == "2027-01-08 {name} 2027-01-08\n"
+
+      expect run_command(command.replace("finished", "take-back")) == CommandResult {}
+      expect run_command(command) == CommandResult {}
+      expect read_file("runs")
+        == "# taken back: 2027-01-08 {name} 2027-01-08\n2027-01-08 {name} 2027-01-08\n"
     }
   })
 }
@@ -617,6 +622,7 @@ test "each command refuses a bad line of the record, and exits with 2 if there's
       "tonight january",
       "catch-up january",
       "finished january 2027-01-08 premiums 2027-01-08",
+      "take-back january 2027-01-10 claims 2027-01-10",
     )
     command = "{verb} --record runs --at 2027-01-10T20:00:00-05:00"
     expect run_command(command) == refuses(2, "\"runs\": no such file or folder")
@@ -627,5 +633,147 @@ test "each command refuses a bad line of the record, and exits with 2 if there's
     expect run_command(command)
       == refuses(1, "in the record, line 5: claims would skip 2027-01-09, its first uncovered date")
     expect read_file("runs") == text
+  })
+}
+
+fn take_back_friday(job: Str) -> Text {
+  "take-back january 2027-01-08 {job} 2027-01-08 {on_saturday}"
+}
+
+const friday_runs =
+  "2027-01-08 claims 2027-01-08  # from the first feed\n2027-01-08 premiums 2027-01-08\n"
+
+fn write_friday_runs() {
+  write_january()
+  write_file("runs", "{begun}{friday_runs}")
+}
+
+test "a run that's taken back stays as a comment, and is owed again" with scenarios {
+  with_tool(() => {
+    write_friday_runs()
+    expect run_command(take_back_friday("claims")) == CommandResult {}
+    expect run_command("tonight january {on_saturday}") == prints("""
+      2027-01-09 claims 2027-01-08 (due 2027-01-08)
+      2027-01-09 claims 2027-01-09
+      2027-01-09 reserves 2027-01-08 (due 2027-01-08)
+        after premiums 2027-01-08 on 2027-01-08
+        after claims 2027-01-08 on 2027-01-09
+      """)
+
+    expect run_command(take_back_friday("claims")) == refuses(
+      1,
+      "claims 2027-01-08 on 2027-01-08 isn't recorded, or has been taken back already",
+    )
+
+    again = "{each("2027-01-09", "2027-01-08")} claims 2027-01-08"
+    expect run_command("finished january {again} {on_saturday}") == CommandResult {}
+    expect read_file("runs") == "{begun}# taken back: {friday_runs}{again}\n"
+  })
+}
+
+test "take-back refuses an earlier run, or part of the last" with scenarios {
+  with_tool(() => {
+    write_january()
+    text = begun + """
+      2027-01-08 premiums 2027-01-08
+      2027-01-08 claims 2027-01-08
+      2027-01-08 reserves 2027-01-08
+      2027-01-09 claims 2027-01-09
+      2027-01-10 claims 2027-01-10
+      2027-01-11 premiums 2027-01-09..2027-01-11
+      2027-01-11 claims 2027-01-11
+      """
+    write_file("runs", text)
+
+    on_tuesday = "--record runs --at 2027-01-12T20:00:00-05:00"
+    for (date, job) in [("2027-01-10", "claims"), ("2027-01-11", "premiums")] {
+      result = run_command("take-back january {date} {job} {date} {on_tuesday}")
+      expect result.exit_code == 1 and result.stdout == "" and result.stderr.contains(job)
+      expect read_file("runs") == text
+    }
+
+    expect run_command("take-back january 2027-01-11 premiums 2027-01-09..2027-01-11 {on_tuesday}")
+      == CommandResult {}
+    expect run_command("status january {on_tuesday}") == prints("""
+      premiums 2027-01-09..2027-01-11 (due 2027-01-11) ready
+      claims 2027-01-12 ready
+      reserves 2027-01-09 (due 2027-01-09) waits for premiums
+      close up to date
+      """)
+  })
+}
+
+test "a supplier's run is taken back only after the run that it supplied" with scenarios {
+  with_tool(() => {
+    write_friday_runs()
+    expect run_command(finish_friday("reserves")) == CommandResult {}
+    expect run_command(take_back_friday("claims")) == refuses(
+      1,
+      "claims 2027-01-08 on 2027-01-08 has supplied reserves, "
+        + "whose runs of those dates have to be taken back first",
+    )
+    expect read_file("runs") == "{begun}{friday_runs}2027-01-08 reserves 2027-01-08\n"
+
+    expect run_command(take_back_friday("reserves")) == CommandResult {}
+    expect run_command(take_back_friday("claims")) == CommandResult {}
+  })
+}
+
+test "take-back exits with 2 if it can't read, and with 3 if it can't save" with scenarios {
+  with_tool(() => {
+    write_january()
+    write_file("runs", [0xff])
+    expect run_command(take_back_friday("claims")).exit_code == 2
+
+    write_friday_runs()
+    for run in ["soon claims 2027-01-08", "2027-01-08 claims 2027-01-08..", "2027-01-08 claims"] {
+      expect run_command("take-back january {run} {on_saturday}").exit_code == 2
+    }
+
+    main_host().edit_disk((edit disk) => disk.free_bytes = 0)
+    full = run_command(take_back_friday("claims"))
+    expect full.exit_code == 3 and full.stderr.contains("can't save the record")
+    expect read_file("runs") == "{begun}{friday_runs}"
+  })
+}
+
+// The reserves need the claims, so only one of those two commands may succeed.
+test "take-back takes turns with other changes" with scenarios {
+  with_tool(() => {
+    write_friday_runs()
+    scenarios.check_concurrent(
+      take_back_friday("claims"),
+      each(
+        take_back_friday("claims"),
+        take_back_friday("premiums"),
+        finish_friday("claims"),
+        finish_friday("reserves"),
+        "finished january 2027-01-09 claims 2027-01-09 {on_saturday}",
+        "finished january 2027-01-08 close 2027-01-01 {on_saturday}",
+      ),
+    )
+  })
+}
+
+test "a run is taken back whole or not at all, whatever fails" with scenarios {
+  with_tool(() => {
+    write_friday_runs()
+    scenarios.check_all_or_nothing(take_back_friday("claims"))
+  })
+}
+
+test "take-back loses no run that finishes at once, even if the machine fails" with scenarios {
+  with_tool(() => {
+    write_friday_runs()
+    close = "2027-01-08 close 2027-01-01..2027-01-07"
+    commands: List<Text> = [take_back_friday("claims"), "finished january {close} {on_saturday}"]
+    results = simulate(() => tasks.map(commands, command => run_command(command)))
+    scenarios.power_loss()
+
+    // A command that failed may have done its work too, but only all of it.
+    text = read_file("runs") else panic("the record is never removed")
+    mark = if results[0].exit_code == 0 or text.contains("taken") { "# taken back: " } else { "" }
+    added = if results[1].exit_code == 0 or text.contains(close) { "{close}\n" } else { "" }
+    expect text == "{begun}{mark}{friday_runs}{added}"
   })
 }
