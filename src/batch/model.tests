@@ -7,6 +7,7 @@ import ./days { Day, MonthEnd, Span }
 import ./jobs { Cutoff, Job }
 import ./outages { Outage }
 import ./plans { Plan }
+import ./record_files
 import ./records { FinishedRun, Record }
 import ./rules { Rule }
 import ./schedules { CalendarExpired, Schedule }
@@ -538,4 +539,61 @@ test "a new record has each job where the model's earlier nights leave it" (
   model = lived_through(listed, date_at(offset - 1))
   expect records.begin(Schedule(date_at(0).day_number(), listed), date_at(offset).day_number())
     == model.jobs.map(job => records.Entry.covered(job.name, model.reached(job.name).day_number()))
+}
+
+fn Ledger.may_take_back(self, listed: [Job], run: Made) -> Bool {
+  has_supplied = @runs.any(other => {
+    listed.any(job => job.name == other.work.job and job.needs.has(run.work.job))
+      and other.work.dates.any(date => run.work.dates.has(date))
+      and other.night >= run.night
+  })
+
+  @runs.filter(other => other.work.job == run.work.job).last() == run and not has_supplied
+}
+
+fn Ledger.text(self) -> Text {
+  var text = ""
+  for job, last in @begun { text.add("covered {job} {last}\n") }
+  for run in @runs { text.add("{run.night} {run.work.job} {run.work.span()}\n") }
+  text
+}
+
+// A run to take back is counted from the latest that was ever recorded.
+type Step = finish_next | take_back(runs_ago: Small)
+
+test "a run is taken back just when the model allows it, as if it had never been recorded" (
+  sketches: Sketches,
+  pasts: [Past; 5],
+  offset: Offset,
+  steps: List<Step>,
+) {
+  listed = jobs_of(sketches)
+  tonight = date_at(offset)
+  var (ledger, record) = recorded(listed, pasts, tonight)
+  var text = ledger.text(), ever_recorded = copy ledger.runs
+  for step in steps {
+    match step {
+      :finish_next => if backlog.tonight(record).runs().first() is some(next) {
+        first = Date.from_day_number(next.dates.first)
+        last = Date.from_day_number(next.dates.last)
+        run = run_of(record.schedule.jobs[next.job].name, first, last, tonight)
+        expect record.finish(run.as_finished())
+        record_files.append(edit text, :finished(run.as_finished()))
+        ledger.runs.push(run)
+        ever_recorded.push(run)
+      }
+      :take_back(runs_ago) => if ever_recorded.get(ever_recorded.size - 1 - runs_ago) is some(run) {
+        if ledger.may_take_back(listed, run) {
+          record.take_back(run.as_finished())
+          record_files.mark_taken_back(edit text, run.as_finished())
+          ledger.runs.retain(other => other != run)
+        }
+
+        expect record.take_back(run.as_finished()) fails _
+      }
+    }
+
+    expect record == record_files.parse(ledger.text(), record.schedule, record.tonight)
+    expect record == record_files.parse(text, record.schedule, record.tonight)
+  }
 }
