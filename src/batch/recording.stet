@@ -1,4 +1,5 @@
-// Proves that what tonight's plan lists can be recorded in that order. Nothing here runs.
+// Proves that what tonight's plan lists can be recorded in that order, and that taking a run back
+// undoes its recording. Nothing here runs.
 import ./backlog
 import ./plans { Plan }
 import ./records { FinishedRun, Record }
@@ -67,4 +68,23 @@ proof fn is_recorded_first(
   track = plan.tracks[id]
   prove track.has_covered(day, runs[done].night)
   if track.first <= day { tracks.has_run(track, day) }
+}
+
+// Every answer is worked out from the record, so none can tell that the run was ever in it.
+pub fn leaves_no_trace(before: Record, run: FinishedRun) -> Bool {
+  claim if succeeds { result }
+
+  var record = copy before
+  record.restore(:finished(run))
+  record.take_back(run)
+  record == before
+}
+
+// Asking twice never takes back an earlier run.
+pub fn refuses_a_repeat(edit record: Record, run: FinishedRun) -> Bool {
+  claim if succeeds { result }
+
+  record.take_back(run)
+  record.take_back(run) catch _ { return true }
+  false
 }
