@@ -109,6 +109,11 @@ fn main() {
   plan = backlog.tonight(record_files.parse(text, schedule, 5))
   Console.print("{plan.label(plan.runs()[0])} after {plan.label(plan.waits_for(plan.runs()[0])[0])}")
   _ = record_files.parse(text, schedule, 4) catch ParseError(e) { Console.print("{e}") }
+
+  record.take_back(run)
+  record_files.mark_taken_back(edit text, run)
+  Console.print("{backlog.tonight(record).runs().size} {text.lines()[2]}")
+  record.take_back(run) catch RecordError(e) { Console.print("{e}") }
 }
 END
 stet run src/main.stet > out
@@ -118,5 +123,7 @@ true 6 1
 a record's text can't hold the name `c d`
 b 1970-01-06 after a 1970-01-06
 line 3: 1970-01-06 is after tonight
+2 # taken back: 1970-01-06 a 1970-01-06
+a 1970-01-06 on 1970-01-06 isn't recorded, or has been taken back already
 END
 diff expected out

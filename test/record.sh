@@ -42,6 +42,21 @@ expect_equal "the record's lines" 366030 $(($(wc -l < runs)))
 expect_equal "finished jobs" 30 "$(on_record status large | grep -c ' up to date$')"
 expect_equal "the runs that are left" 970 "$(on_record tonight large | grep -c '^2027')"
 
+# Ten runs are taken back while ten others finish.
+pids=
+for n in $(seq 1 10); do
+  on_record take-back large 2027-01-01 "load$n" 2027-01-01 2>> err &
+  pids="$pids $!"
+  on_record finished large 2027-01-01 "post$((n + 10))" 2027-01-01 2>> err &
+  pids="$pids $!"
+done
+
+for pid in $pids; do wait "$pid"; done
+expect_equal "the record's lines" 366040 $(($(wc -l < runs)))
+expect_equal "lines taken back" 10 "$(grep -c '^# taken back: 2027-01-01 load' runs)"
+expect_equal "finished loads" 20 "$(on_record status large | grep -c '^load.* up to date$')"
+expect_equal "finished posts" 10 "$(on_record status large | grep -c '^post.* up to date$')"
+
 mkdir folder
 status=0
 "$PROGRAM" finished large 2025-01-01 load1 2025-01-01 --record folder 2> err || status=$?
