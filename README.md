@@ -108,6 +108,43 @@ refuses a run if:
 A run that's already recorded, with the same night and dates, succeeds and changes nothing. So
 repeat the command after a crash, or an exit with 3.
 
+## Taking back a run
+
+On Tuesday it turns out that Monday's claims read a bad file. `take-back` takes a job's last run, by
+its exact night and dates. The reserves were worked out from those claims, so they have to go first.
+
+    $ TUESDAY="--record runs.txt --at 2027-01-12T09:00:00-05:00"
+    $ tmp/main take-back $S 2027-01-11 claims 2027-01-11 $TUESDAY
+    nightly: claims 2027-01-11 on 2027-01-11 has supplied reserves, whose runs of those dates have to be taken back first
+    $ tmp/main take-back $S 2027-01-11 reserves 2027-01-08..2027-01-11 $TUESDAY
+    $ tmp/main take-back $S 2027-01-11 claims 2027-01-11 $TUESDAY
+
+Those dates are owed again, like any missed run's, and may even be made again on the same night. The
+old lines stay for the auditors.
+
+    $ tmp/main status $S $TUESDAY
+    premiums 2027-01-12 ready
+    claims 2027-01-11 (due 2027-01-11) ready
+    reserves 2027-01-08 (due 2027-01-08) ready
+    close up to date
+    $ tmp/main finished $S 2027-01-12 claims 2027-01-11 $TUESDAY
+    $ tmp/main finished $S 2027-01-12 reserves 2027-01-08..2027-01-11 $TUESDAY
+    $ tail -n 4 runs.txt
+    # taken back: 2027-01-11 claims 2027-01-11
+    # taken back: 2027-01-11 reserves 2027-01-08..2027-01-11
+    2027-01-12 claims 2027-01-11
+    2027-01-12 reserves 2027-01-08..2027-01-11
+
+`take-back` refuses:
+- an unknown job, dates under `covered`, part of a run, or a run that isn't recorded;
+- a run that isn't its job's last. Take back the later ones first;
+- a run that has supplied another: a job that needs it has a recorded run with any of its dates, on
+  the same night or later. Take that one back first.
+
+After a crash, or an exit with 3, repeat the command. If it had worked, it's refused, and never takes
+back an earlier run. A run is known only by its night, job and dates, though. So a late retry of
+`finished` records it again, and a late repeat of `take-back` takes back a rerun on the same night.
+
 ## The record's file
 
 Comments and blank lines are as in a schedule. A job with no line has covered nothing.
@@ -116,6 +153,7 @@ Comments and blank lines are as in a schedule. A job with no line has covered no
 |-|-|
 | `covered claims 2027-01-07` | Only as a job's first line. How far it had got before the record began. No run is linked to these dates |
 | `2027-01-11 premiums 2027-01-09..2027-01-11` | A finished run's night, job and dates |
+| `# taken back: 2027-01-11 claims 2027-01-11` | A run that was taken back. Like any comment, it changes no answer |
 
 A line is refused, with its number, if it's malformed, skips or repeats a job's dates, or goes past
 tonight. You can edit jobs and calendars freely: a removed job's lines are ignored, old runs aren't
@@ -125,10 +163,10 @@ schedule's start, unless you give it a `covered` line.
 **Moving `start` may spoil a record.** A job's first line is refused if it's `covered` to before the
 eve of the new start, or if it's a run that doesn't begin on the new start.
 
-`finished` replaces the whole file, so it needs to write in the file's folder. Those that run on one
-machine take turns. An editor doesn't, so edit the file only while no job is finishing. With a
-year's record of 1,000 daily jobs, each command takes about a tenth of a second. `begin-record` and
-`catch-up` also plan from the schedule's start, which adds about 0.3 seconds for every ten years.
+`finished` and `take-back` replace the whole file, so they need to write in the file's folder. Those
+that run on one machine take turns. An editor doesn't, so edit the file only while neither is running.
+With a year's record of 1,000 daily jobs, each command takes about a tenth of a second. `begin-record`
+and `catch-up` also plan from the schedule's start, which adds about 0.3 seconds for every ten years.
 
 ## The schedule file
 
@@ -177,6 +215,8 @@ the number that `time.Date.day_number` gives.
 | `Record(schedule, tonight)`, `record.restore(entry)` | A record as of tonight, from your stored entries in order |
 | `record.finish(run)` | True if the `FinishedRun` is new, so that you have to store its entry, and false for a retry |
 | `record_files.parse(text, schedule, tonight)`, `record_files.append(edit text, entry)` | A record from a file's text, and that text with one more line |
+| `record.take_back(run)` | The record without that run, so that you have to drop its stored entry |
+| `record_files.mark_taken_back(edit text, run)` | The text with that run's line as a comment. It judges nothing, so call `take_back` first |
 | `backlog.tonight(record)`, `backlog.catch_up(record)` | The plan of what's left tonight, or until it's all made up |
 | `backlog.status(record)` | Each job's next run, and whether it's ready |
 | `plan.runs()`, `plan.waits_for(run)` | A plan's runs in order, and the runs that one waits for |
@@ -241,6 +281,10 @@ that return. Indexes and arithmetic that aren't proved safe are checked at run t
   plan holds of them. The catch-up is over on the first night that leaves every job where the
   ordinary plan has it, or else when the year 9999 ends.
 - `finish` accepts every run of tonight's plan, as new, in the order in which they're listed.
+- `take_back` accepts a run just when it's its job's last and has supplied no other. It removes that
+  run and touches nothing else, so recording a run and taking it back leaves the very same record. A
+  refusal changes nothing, and a repeat is refused.
+- Taking back never leaves a recorded run without a date that a supplier had covered by its night.
 
 **Proved of last dates**
 - A last date is a month's last day, and `MonthEnd` accepts every such day.
@@ -265,8 +309,11 @@ that return. Indexes and arithmetic that aren't proved safe are checked at run t
   a run that was really made. What's proved of links is about one plan's own runs.
 - Reading the file, by examples and by reading back generated schedules. That includes that a name
   is read whole, and that a job gets every supplier that its `needs` lines name.
-- That the record's file loses no accepted run and never has half of one. Simulations try a kill, a
-  power loss and a failing disk at each file operation, and commands that run at once.
+- That the record's file loses no accepted run, and that none is half recorded or half taken back.
+  Simulations try a kill, a power loss and a failing disk at each file operation, and commands that
+  run at once.
+- That taking back marks the right line, and that the text then reads as if it never had that run.
+  That's by examples, and against the model.
 - Reading and writing the record's lines, and what `restore` makes of each entry, including which it
   refuses or ignores. That's by examples, and by reading back generated entries.
 - Where a new record has each job, each job's status, the order of links, and that tonight's plan is
