@@ -234,24 +234,30 @@ which is about a second for 20,000.
 ## What's proved, and what's tested
 
 The proofs cover the library, from a list of jobs to a plan's runs and links. They're about calls
-that return. Indexes and arithmetic that aren't proved safe are checked at run time.
+that return. Indexes and arithmetic that aren't proved safe are checked at run time. Reading and
+saving files, and the command itself, are only tested.
+
+Each rule is proved for a schedule that stays the same. Without a record, an edit between two plans
+can repeat or skip dates. An *ordinary plan* is one that assumes that every earlier night went as
+planned, as `plan` does.
 
 **Proved of every schedule**
 - It has just the jobs that it was given, unchanged. No two share a name, and each comes after the
   jobs that it needs.
-- Which dates are workdays or in one month, and on which nights each rule is due.
+- A calendar's workdays are just its weekdays, less its holidays. Months end where they should, and
+  a job is due on just the nights that its `runs` rule gives.
 
 **Proved of every plan, including a catch-up**
 - From where a job begins to the last date that it reaches, its runs cover each date exactly once.
   A plan lists exactly the runs that fall on its nights, and none twice.
 - No job stops short, and no run is held too long. On each of the plan's nights that its calendar is
   open, a job makes every run that's due and whose dates its suppliers have covered.
-- A run is due on the first night that its rule and cutoff ask for its first date, and has all the
-  dates up to that cutoff, or up to the month's end if the job respects month ends. Such a job never
-  covers two months in one run.
+- A run is due on the first of its rule's nights on which `covers through` reaches its first date,
+  and has all the dates that this reaches. If the job respects month ends, the run stops at one, so
+  it never covers two months.
 - A run is never on an earlier night, or earlier in the list, than a run that supplies its dates.
-  It's linked to a run for each date that it needs, unless that was done before a catch-up began
-  and isn't in a recorded run, and to no other runs.
+  It's linked to just the runs that supply them. A date has no link if it's under `covered`, or was
+  done before a catch-up that has no record.
 - A run goes on a workday of its calendar, no sooner than it's due, and covers no later date.
 - None of its nights is after the last date of a calendar that a job follows.
 
@@ -262,13 +268,12 @@ that return. Indexes and arithmetic that aren't proved safe are checked at run t
   night that has passed.
 - It's over on the first night that leaves every job just where the ordinary plan has it, or else
   when the year 9999 ends. Followed by the ordinary plan, it repeats no date and skips none, whether
-  jobs were behind, ahead or partway through a run. That trusts `--since` and `--done` to be true,
-  and the schedule to stay the same.
-- An outage is refused if it begins after tonight, names an unknown job, or has a job done to before
-  the eve of the start, to after tonight or past a supplier. If every job may run on Friday,
-  December 31, 9999, nothing else refuses an outage or a plan, apart from a calendar's last date.
-  For other calendars, it's only tested that they fail just when the workdays run out at the end of
-  9999.
+  jobs were behind, ahead or partway through a run. That trusts `--since` and `--done` to be true.
+- An outage is refused if it begins after tonight or leaves a job ahead of a supplier. So is a
+  `--done` for an unknown job, or with a date after tonight or more than a day before the start.
+- Just two other things refuse an outage or a plan: a calendar's last date, and running out of
+  workdays. They never run out if every job may run on Friday, December 31, 9999. For other
+  calendars, it's only tested that they don't run out before the end of 9999.
 
 **Proved of a record in memory**
 - A job's recorded runs cover each date exactly once, from where they begin to where they end, and
@@ -283,10 +288,15 @@ that return. Indexes and arithmetic that aren't proved safe are checked at run t
 - `finish` accepts every run of tonight's plan, as new, in the order in which they're listed.
 - `take_back` accepts a run just when it's its job's last and has supplied no other. It removes that
   run and touches nothing else, so recording a run and taking it back leaves the very same record. A
-  refusal changes nothing, and a repeat is refused.
-- Taking back never leaves a recorded run without a date that a supplier had covered by its night.
+  refusal changes nothing. A repeat is refused, unless the same run has been recorded again.
+- If a supplier had covered a recorded run's dates by that run's night, taking back another run
+  never uncovers them.
 
-**Proved of last dates**
+These go by the jobs and `needs` in today's schedule. So a run can be taken back although it supplied
+a job that has since been removed, no longer needs it, or has those dates under `covered`. Stored
+runs, including those written by hand, aren't checked against calendars, suppliers or month ends.
+
+**Proved of a calendar's last date (`valid through`)**
 - A last date is a month's last day, and `MonthEnd` accepts every such day.
 - It refuses a plan just when the plan's last night is after it. It refuses a catch-up only if no
   night up to that date would end it. The failure has the earliest last date, and a job whose
