@@ -1,9 +1,7 @@
 # Notes
 
 ## Open questions about the spec
-- May a run be taken back once another job has run on its dates? The ticket doesn't list that
-  refusal, but the other job's run would then come before the one that supplies it, against rule 2,
-  and would never be owed again. So for now it's refused until that run has been taken back.
+None.
 
 ## Rules that must always hold
 1. Each job's runs cover every date exactly once, weekends and holidays included.
