@@ -777,3 +777,25 @@ test "take-back loses no run that finishes at once, even if the machine fails" w
     expect text == "{begun}{mark}{friday_runs}{added}"
   })
 }
+
+fn may_be_renamed(old_job: Str, new_job: Str) -> CommandResult {
+  refuses(
+    1,
+    "the record has a line for {old_job}, which isn't in the schedule, and none for {new_job}. "
+      + "If a job was renamed, rename its old lines. Otherwise give the new job a `covered` line",
+  )
+}
+
+test "after a rename nothing is listed, but runs still finish and are taken back" with scenarios {
+  with_tool(() => {
+    write_file("s", insurer.replace("premiums", "collect"))
+    write_file("runs", "{begun}2027-01-08 premiums 2027-01-08\n")
+    listing = "{each("tonight", "catch-up", "status")} s {on_friday}"
+    expect run_command(listing) == may_be_renamed("premiums", "collect")
+
+    for verb in ["finished", "take-back"] {
+      expect run_command("{verb} s 2027-01-08 claims 2027-01-08 {on_friday}") == CommandResult {}
+      expect run_command(listing) == may_be_renamed("premiums", "collect")
+    }
+  })
+}
