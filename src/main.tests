@@ -799,3 +799,47 @@ test "after a rename nothing is listed, but runs still finish and are taken back
     }
   })
 }
+
+// What a record may have of a daily job named JOB that starts on January 6.
+table Past        | lines: Str {
+  nothing         | ""
+  taken_back      | "# taken back: 2027-01-06 JOB 2027-01-06\n"
+  covered_to_eve  | "covered JOB 2027-01-05\n"
+  covered         | "covered JOB 2027-01-07\n"
+  ran             | "2027-01-07 JOB 2027-01-06..2027-01-07\n"
+  covered_and_ran | "covered JOB 2027-01-06\n2027-01-08 JOB 2027-01-07..2027-01-08\n"
+}
+
+type Pasts = List<Past> where 1 <= it.size <= 4
+
+// Returns a schedule and its record, with jobs that are named job0, job1 and so on.
+fn daily_files(pasts: Pasts) -> (Text, Text) {
+  var schedule = "start 2027-01-06\ndate changes at 06:00 UTC\n", record = "# Begun by hand.\n"
+  for i, past in pasts {
+    schedule.add("job job{i}\nruns daily\n")
+    record.add(past.lines.replace("JOB", "job{i}"))
+  }
+
+  (schedule, record)
+}
+
+test "a fresh name never changes which dates are listed" (pasts: Pasts, pick: u8) with scenarios {
+  with_tool(() => {
+    (schedule, record) = daily_files(pasts)
+    command = "{each("tonight", "catch-up", "status")} s {on_friday}"
+    write_file("s", schedule)
+    write_file("runs", record)
+    before = run_command(command)
+    expect before.exit_code == 0
+
+    at = Int(pick) % pasts.size
+    name = "job{at}"
+    same = CommandResult { ..before, stdout: before.stdout.replace(name, "fresh") }
+    write_file("s", schedule.replace(name, "fresh"))
+    expect run_command(command)
+      == if pasts[at] is :nothing | :taken_back { same } else { may_be_renamed(name, "fresh") }
+
+    write_file("runs", record.replace(name, "fresh"))
+    expect run_command(command) == same
+  })
+}
