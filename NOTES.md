@@ -19,13 +19,14 @@ None.
     listed to run again unless its run is taken back.
 13. A run that `finished` accepted stays recorded until it's taken back, and none is half recorded or
     half taken back, even if many commands run at once or the machine crashes.
-14. Editing jobs or calendars never spoils a record. Rules 2 to 4 judge a run when it's planned or
-    recorded, and never again.
+14. Editing jobs or calendars never spoils a record, except that nothing is listed while the edit
+    looks like a rename. Rules 2 to 4 judge a run when it's planned or recorded, and never again.
 15. A refusal lists nothing, and leaves the record as it was.
 16. Only a job's last recorded run can be taken back, by its exact night and dates, and never from
     under a recorded run that it supplied.
 17. Once a run is taken back, every answer is as if it had never been recorded. Its line stays where
     it is, behind `# taken back: `.
+18. Giving a job a fresh name never by itself gets a recorded date listed again.
 
 ## Other rules that a user would notice
 - A run that's due before its supplier has run is held, and isn't cut short. It keeps its dates, and
@@ -81,6 +82,8 @@ None.
 - A line that was written by hand may have a night before its dates, or before the job's last run.
   It's taken as it is. A job's previous run is the one on its last line.
 - A removed job's lines still have to be well formed. `finished` refuses that job even on a retry.
+- The refusal for a possible rename names the first removed job in the record's order, and the first
+  job with no line in a night's order. It comes after a bad line, and before a calendar's last date.
 - `begin-record` doesn't read the clock. It's refused if a plan of the night before `--since` is. A
   job that had done nothing is `covered` to the eve of the start, or has no line if that's before
   the year 0.

@@ -156,9 +156,16 @@ Comments and blank lines are as in a schedule. A job with no line has covered no
 | `# taken back: 2027-01-11 claims 2027-01-11` | A run that was taken back. Like any comment, it changes no answer |
 
 A line is refused, with its number, if it's malformed, skips or repeats a job's dates, or goes past
-tonight. You can edit jobs and calendars freely: a removed job's lines are ignored, old runs aren't
-judged again, and a job that's ahead of a new supplier waits for it. A new job begins at the
-schedule's start, unless you give it a `covered` line.
+tonight. You can edit jobs and calendars: a removed job's lines are ignored, old runs aren't judged
+again, and a job that's ahead of a new supplier waits for it. A new job begins at the schedule's
+start, unless you give it a `covered` line.
+
+**A rename looks just like removing one job and adding another.** So if the record has a line for a
+job that isn't in the schedule, while a job of the schedule has no line, `tonight`, `catch-up` and
+`status` list nothing and exit with 1. Comments don't count as lines. Either rename the old lines, or
+give the new job a `covered` line, to the eve of the start if it owes every date. `finished` and
+`take-back` aren't refused for this, and a run that's recorded under the new name counts as its line.
+**Swapped or reused names aren't noticed:** a job takes over whatever lines have its name.
 
 **Moving `start` may spoil a record.** A job's first line is refused if it's `covered` to before the
 eve of the new start, or if it's a run that doesn't begin on the new start.
@@ -213,6 +220,7 @@ the number that `time.Date.day_number` gives.
 | `outages.catch_up(schedule, outage)` | The plan from tonight until an outage is made up |
 | `records.begin(schedule, since)` | The entries that begin a record. An `Entry` is one line's worth, for you to store |
 | `Record(schedule, tonight)`, `record.restore(entry)` | A record as of tonight, from your stored entries in order |
+| `record.check_names()` | Fails with `records.MayBeRenamed` if a job may have been renamed. `backlog` doesn't check that, so call this first |
 | `record.finish(run)` | True if the `FinishedRun` is new, so that you have to store its entry, and false for a retry |
 | `record_files.parse(text, schedule, tonight)`, `record_files.append(edit text, entry)` | A record from a file's text, and that text with one more line |
 | `record.take_back(run)` | The record without that run, so that you have to drop its stored entry |

@@ -201,7 +201,9 @@ fn change_record(loaded: ScheduleFile, change: Change, options: RecordNow) {
 }
 
 fn load_record(loaded: ScheduleFile, file: cli.File, at: Moment?) -> Record {
-  parse_record(loaded, io.read_text(file.path()), at)
+  record = parse_record(loaded, io.read_text(file.path()), at)
+  record.check_names()
+  record
 }
 
 // The clock is read after the text, so a run that was added as the date changed isn't past tonight.

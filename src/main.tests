@@ -474,21 +474,23 @@ fn write_january() {
 test "tonight goes on from a record, and links to its runs" with scenarios {
   with_tool(() => {
     write_january()
-    write_file(
-      "runs",
+    text = """
+      # Begun on Monday.
+      covered premiums 2027-01-08
+      covered claims 2027-01-10
+      covered reserves 2027-01-08
+
+      2027-01-11 premiums 2027-01-09..2027-01-10  # stopped partway
+      2027-01-11 letters 2027-01-11
+      2027-01-12 claims 2027-01-11
       """
-        # Begun on Monday.
-        covered premiums 2027-01-08
-        covered claims 2027-01-10
-        covered reserves 2027-01-08
 
-        2027-01-11 premiums 2027-01-09..2027-01-10  # stopped partway
-        2027-01-11 letters 2027-01-11
-        2027-01-12 claims 2027-01-11
-        """,
-    )
+    command = "tonight january --record runs --at 2027-01-12T20:00:00-05:00"
+    write_file("runs", "{text}\n")
+    expect run_command(command) == may_be_renamed("letters", "close")
 
-    expect run_command("tonight january --record runs --at 2027-01-12T20:00:00-05:00") == prints("""
+    write_file("runs", "{text}\ncovered close 2026-12-31\n")
+    expect run_command(command) == prints("""
       2027-01-12 premiums 2027-01-11 (due 2027-01-11)
       2027-01-12 premiums 2027-01-12
       2027-01-12 claims 2027-01-12
@@ -810,6 +812,8 @@ table Past        | lines: Str {
   covered_and_ran | "covered JOB 2027-01-06\n2027-01-08 JOB 2027-01-07..2027-01-08\n"
 }
 
+fn Past.has_line(self) -> Bool { self is not :nothing | :taken_back }
+
 type Pasts = List<Past> where 1 <= it.size <= 4
 
 // Returns a schedule and its record, with jobs that are named job0, job1 and so on.
@@ -836,8 +840,12 @@ test "a fresh name never changes which dates are listed" (pasts: Pasts, pick: u8
     name = "job{at}"
     same = CommandResult { ..before, stdout: before.stdout.replace(name, "fresh") }
     write_file("s", schedule.replace(name, "fresh"))
-    expect run_command(command)
-      == if pasts[at] is :nothing | :taken_back { same } else { may_be_renamed(name, "fresh") }
+    if pasts[at].has_line() {
+      new_job = pasts[..at].find_where(past => not past.has_line()).map(i => "job{i}") else "fresh"
+      expect run_command(command) == may_be_renamed(name, new_job)
+    } else {
+      expect run_command(command) == same
+    }
 
     write_file("runs", record.replace(name, "fresh"))
     expect run_command(command) == same

@@ -81,7 +81,7 @@ import insurer/batch/days { Span }
 import insurer/batch/histories { History }
 import insurer/batch/jobs { Job }
 import insurer/batch/record_files { ParseError, UnwritableName }
-import insurer/batch/records { Entry, FinishedRun, Record, RecordError }
+import insurer/batch/records { Entry, FinishedRun, MayBeRenamed, Record, RecordError }
 import insurer/batch/schedules { Schedule }
 
 fn main() {
@@ -114,6 +114,10 @@ fn main() {
   record_files.mark_taken_back(edit text, run)
   Console.print("{backlog.tonight(record).runs().size} {text.lines()[2]}")
   record.take_back(run) catch RecordError(e) { Console.print("{e}") }
+
+  record.check_names()
+  renamed = record_files.parse(text, Schedule(0, [Job { name: "c", rule: :daily }]), 5)
+  renamed.check_names() catch MayBeRenamed(e) { Console.print("{e.old_job} {e.new_job}") }
 }
 END
 stet run src/main.stet > out
@@ -125,5 +129,6 @@ b 1970-01-06 after a 1970-01-06
 line 3: 1970-01-06 is after tonight
 2 # taken back: 1970-01-06 a 1970-01-06
 a 1970-01-06 on 1970-01-06 isn't recorded, or has been taken back already
+a c
 END
 diff expected out

@@ -1,4 +1,4 @@
-// What's left to run, going by a record.
+// What's left to run, going by a record. Call `Record.check_names` first, to notice a renamed job.
 pub module
 
 import ./days { Day, Span }

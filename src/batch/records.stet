@@ -20,6 +20,13 @@ pub type Entry =
   | covered(job: Text, last: Day)  // How far a job had got before the record began.
   | finished(FinishedRun)
 
+fn Entry.job(self) -> Str {
+  match self {
+    :covered(job, _) => job
+    :finished(run) => run.job
+  }
+}
+
 // Returns the entries that begin a record, as if every night before `since` went as planned.
 pub fn begin(schedule: Schedule, since: Day) -> List<Entry> fails CalendarExpired | NoWorkdayLeft {
   // `since` itself isn't planned, as it may be after a calendar's last date.
@@ -43,6 +50,7 @@ pub type Record {
   pub readonly histories: List<History>,
   ids: Map<Text, JobId>,  // `schedule.find` is too slow to call for every entry.
   has_covered_entry: List<Bool>,
+  first_removed_job: Text? = none,  // The first that has an entry, but isn't in the schedule.
 } where histories.size == schedule.jobs.size
   claim every history in @histories { @schedule.start <= history.first }
   // Nothing in it goes past tonight.
@@ -118,19 +126,47 @@ pub fn Record.new(take schedule: Schedule, tonight: Day) -> Record {
   }
 }
 
-// Takes in the next of the stored entries, and ignores one whose job has been removed. It isn't
-// judged by its job's calendar, suppliers or month ends, which may have been edited since.
+// Takes in the next of the stored entries. It isn't judged by its job's calendar, suppliers or
+// month ends, which may have been edited since. A removed job's only matters to `check_names`.
 pub fn Record.restore(edit self, entry: Entry) fails RecordError {
   claim identical(@schedule, old @schedule) and @tonight == old @tonight
   claim if fails { identical(self, old self) }
 
+  id = @ids.get(entry.job()) else {
+    if @first_removed_job is none { @first_removed_job = entry.job() }
+    return
+  }
+
   match entry {
-    :covered(job, last) => if @ids.get(job) is some(id) { @restore_covered(id, last) }
-    :finished(run) => if @ids.get(run.job) is some(id) {
+    :covered(_, last) => @restore_covered(id, last)
+    :finished(run) => {
       @check_is_next(id, run)
       @push(id, run)
     }
   }
+}
+
+// `old_job` has an entry but isn't in the schedule, and `new_job` is in it but has no entry.
+pub data MayBeRenamed { old_job: Text, new_job: Text }
+
+pub MayBeRenamed is Shown {
+  fn text(self) -> Text {
+    "the record has a line for {@old_job}, which isn't in the schedule, and none for {@new_job}. "
+      + "If a job was renamed, rename its old lines. Otherwise give the new job a `covered` line"
+  }
+}
+
+// Call this before you list what a record leaves to run. A renamed job would owe every date again,
+// and a rename looks just like removing one job and adding another.
+pub fn Record.check_names(self) fails MayBeRenamed {
+  old_job = @first_removed_job else return
+  for id, job in @schedule.jobs {
+    if not @has_entry(id) { fail MayBeRenamed { old_job, new_job: job.name } }
+  }
+}
+
+fn Record.has_entry(self, id: JobId) -> Bool {
+  @has_covered_entry[id] or not @histories[id].runs.is_empty()
 }
 
 // The run goes on from where job `id` has got to, and keeps the rules of that job.
@@ -263,10 +299,7 @@ pub fn Record.take_back(edit self, run: FinishedRun) fails RecordError {
 fn Record.restore_covered(edit self, id: JobId, last: Day) {
   job = @schedule.jobs[id].name
   eve = @schedule.start - 1
-  if @has_covered_entry[id] or not @histories[id].runs.is_empty() {
-    fail RecordError.covered_too_late(job)
-  }
-
+  if @has_entry(id) { fail RecordError.covered_too_late(job) }
   if last < eve { fail RecordError.before_start(job) }
   if last > max(eve, @tonight) { fail RecordError.after_tonight(last) }
 
