@@ -243,7 +243,7 @@ which is about a second for 20,000.
 
 The proofs cover the library, from a list of jobs to a plan's runs and links. They're about calls
 that return. Indexes and arithmetic that aren't proved safe are checked at run time. Reading and
-saving files, and the command itself, are only tested.
+saving files are only tested, and so is the command, except where it's named below.
 
 Each rule is proved for a schedule that stays the same. Without a record, an edit between two plans
 can repeat or skip dates. An *ordinary plan* is one that assumes that every earlier night went as
@@ -299,6 +299,8 @@ planned, as `plan` does.
   refusal changes nothing. A repeat is refused, unless the same run has been recorded again.
 - If a supplier had covered a recorded run's dates by that run's night, taking back another run
   never uncovers them.
+- If one of the stored entries is for a job that isn't in the schedule, and a job of the schedule has
+  none, `check_names` refuses the record. The command never plans from a record that it would refuse.
 
 These go by the jobs and `needs` in today's schedule. So a run can be taken back although it supplied
 a job that has since been removed, no longer needs it, or has those dates under `covered`. Stored
@@ -334,6 +336,8 @@ runs, including those written by hand, aren't checked against calendars, supplie
   That's by examples, and against the model.
 - Reading and writing the record's lines, and what `restore` makes of each entry, including which it
   refuses or ignores. That's by examples, and by reading back generated entries.
+- Which jobs `check_names` names, that it refuses no other record, and that renaming a job's lines
+  brings back the same lists. That's by examples, and on generated records.
 - Where a new record has each job, each job's status, the order of links, and that tonight's plan is
   the catch-up's first night. These are compared with the model, on generated schedules and records.
 - The command's arguments, output, messages and exit codes, by examples. Scripts run the built

@@ -12,6 +12,11 @@ import ./batch/record_files
 import ./batch/records { FinishedRun, Record }
 import ./batch/schedule_files { ScheduleFile }
 
+// No command lists runs from a record in which a job may have been renamed.
+claim before backlog.tonight(record) { not record.looks_renamed() }
+claim before backlog.catch_up(record) { not record.looks_renamed() }
+claim before backlog.status(record) { not record.looks_renamed() }
+
 // Lists nightly batch runs in order, with the dates that each covers and the runs that it waits
 // for.
 type Command =

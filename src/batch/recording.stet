@@ -1,8 +1,10 @@
-// Proves that what tonight's plan lists can be recorded in that order, and that taking a run back
-// undoes its recording. Nothing here runs.
+// Proves that what tonight's plan lists can be recorded in that order, that taking a run back
+// undoes its recording, and that a rename is noticed. Nothing here runs.
 import ./backlog
+import ./days { Day }
 import ./plans { Plan }
-import ./records { FinishedRun, Record }
+import ./records { Entry, FinishedRun, Record }
+import ./schedules { JobId, Schedule }
 import ./tracks { Run }
 
 // This isn't a lemma, since a claim can't make a call that edits the record.
@@ -86,5 +88,32 @@ pub fn refuses_a_repeat(edit record: Record, run: FinishedRun) -> Bool {
 
   record.take_back(run)
   record.take_back(run) catch _ { return true }
+  false
+}
+
+// A job has entries under a name that has left the schedule, and none under its fresh one. Whatever
+// else the entries and the schedule have, it can't get past the check and owe its dates again.
+pub fn notices_a_rename(
+  schedule: Schedule,
+  tonight: Day,
+  entries: [Entry],
+  renamed: JobId,
+) -> Bool {
+  proved require renamed < schedule.jobs.size
+  proved require any entry in entries { schedule.find(entry.job()) is none }
+  proved require every entry in entries { entry.job() != schedule.jobs[renamed].name }
+  claim if succeeds { result }
+
+  var record = Record(schedule, tonight)
+  for done, entry in entries {
+    invariant identical(record.schedule, schedule) and not record.has_entry(renamed)
+    invariant every i in 0..done {
+      if schedule.find(entries[i].job()) is none { record.has_removed_job() }
+    }
+
+    record.restore(entry)
+  }
+
+  record.check_names() catch _ { return true }
   false
 }

@@ -20,7 +20,7 @@ pub type Entry =
   | covered(job: Text, last: Day)  // How far a job had got before the record began.
   | finished(FinishedRun)
 
-fn Entry.job(self) -> Str {
+internal fn Entry.job(self) -> Str {
   match self {
     :covered(job, _) => job
     :finished(run) => run.job
@@ -52,6 +52,7 @@ pub type Record {
   has_covered_entry: List<Bool>,
   first_removed_job: Text? = none,  // The first that has an entry, but isn't in the schedule.
 } where histories.size == schedule.jobs.size
+  claim @has_covered_entry.size == @histories.size
   claim every history in @histories { @schedule.start <= history.first }
   // Nothing in it goes past tonight.
   claim every history in @histories { history.end <= max(@schedule.start, @tonight + 1) }
@@ -132,6 +133,19 @@ pub fn Record.restore(edit self, entry: Entry) fails RecordError {
   claim identical(@schedule, old @schedule) and @tonight == old @tonight
   claim if fails { identical(self, old self) }
 
+  // It keeps track of which jobs have an entry, and of the first removed job that has one.
+  claim if succeeds {
+    every id, job in @schedule.jobs {
+      @has_entry(id) == ((old self).has_entry(id) or job.name == entry.job())
+    }
+  }
+
+  claim if old @first_removed_job is none and @schedule.find(entry.job()) is none {
+    @first_removed_job is some(name) and name == entry.job()
+  } else {
+    @first_removed_job == old @first_removed_job
+  }
+
   id = @ids.get(entry.job()) else {
     if @first_removed_job is none { @first_removed_job = entry.job() }
     return
@@ -156,16 +170,24 @@ pub MayBeRenamed is Shown {
   }
 }
 
+pub spec fn Record.has_removed_job(self) -> Bool { @first_removed_job is not none }
+
+pub spec fn Record.looks_renamed(self) -> Bool {
+  @has_removed_job() and any id in 0..@histories.size { not @has_entry(id) }
+}
+
 // Call this before you list what a record leaves to run. A renamed job would owe every date again,
 // and a rename looks just like removing one job and adding another.
 pub fn Record.check_names(self) fails MayBeRenamed {
+  claim fails == @looks_renamed()
+
   old_job = @first_removed_job else return
   for id, job in @schedule.jobs {
     if not @has_entry(id) { fail MayBeRenamed { old_job, new_job: job.name } }
   }
 }
 
-fn Record.has_entry(self, id: JobId) -> Bool {
+internal fn Record.has_entry(self, id: JobId) -> Bool {
   @has_covered_entry[id] or not @histories[id].runs.is_empty()
 }
 
