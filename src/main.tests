@@ -851,3 +851,18 @@ test "a fresh name never changes which dates are listed" (pasts: Pasts, pick: u8
     expect run_command(command) == same
   })
 }
+
+fn cut_short() -> CommandResult {
+  refuses(1, "the record may be cut short, and has to be checked and ended with a line break")
+}
+
+test "a record that's emptied, or has a span cut to its first date, is refused" with scenarios {
+  with_tool(() => {
+    write_file("runs", "")
+    expect run_command("catch-up insurer {on_friday}") == cut_short()
+
+    write_file("runs", "{begun}2027-01-08 premiums 2027-01-08\n2027-01-11 premiums 2027-01-09")
+    verb = each("tonight insurer", "finished insurer 2027-01-11 premiums 2027-01-10..2027-01-11")
+    expect run_command("{verb} --record runs --at 2027-01-11T20:00:00-05:00") == cut_short()
+  })
+}
