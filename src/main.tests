@@ -866,3 +866,44 @@ test "a record that's emptied, or has a span cut to its first date, is refused" 
     expect run_command("{verb} --record runs --at 2027-01-11T20:00:00-05:00") == cut_short()
   })
 }
+
+// Each command that reads a record, for the schedule of `daily_files`.
+const record_readers: List<Text> = [
+  "tonight s",
+  "catch-up s",
+  "status s",
+  "finished s 2027-01-08 job0 2027-01-08",
+  "take-back s 2027-01-07 job0 2027-01-06..2027-01-07",
+]
+
+test "every command refuses a cut at any byte inside a line, and leaves the file" with scenarios {
+  with_tool(() => {
+    (schedule, record) = daily_files([:ran, :covered, :taken_back])
+    write_file("s", schedule)
+    whole = "\u{feff}{record}# café 😀\r\n"
+    command = "{each(record_readers)} {on_friday}"
+    for size in 0..whole.size {
+      cut = whole.bytes[..size]
+      if cut.last() == '\n' { continue }
+      write_file("runs", cut)
+      expect run_command(command) == cut_short()
+      expect scenarios.read_file_bytes("runs") == cut
+    }
+
+    write_file("runs", whole)
+    expect run_command(command).exit_code == 0
+  })
+}
+
+test "a new record can be read, even if no job has a line in it" with scenarios {
+  with_tool(() => {
+    start = each("0000-01-01", "2027-01-08")
+    write_file("s", "start {start}\ndate changes at 06:00 UTC\n{each("", "job a\nruns daily")}")
+    expect run_command("begin-record s --record runs --since {start}") == CommandResult {}
+    expect read_file("runs") is some(text) and text.ends_with("\n")
+
+    tonight = "tonight s --at {start}T20:00:00Z"
+    expect run_command("{tonight} --record runs")
+      == CommandResult { stdout: run_command(tonight).stdout }
+  })
+}
