@@ -26,7 +26,8 @@ None.
     under a recorded run that it supplied.
 17. Once a run is taken back, every answer is as if it had never been recorded. Its line stays where
     it is, behind `# taken back: `.
-18. Giving a job a fresh name never by itself gets a recorded date listed again.
+18. Giving a job a fresh name, or cutting the record inside a line, never by itself gets a recorded
+    date listed again.
 
 ## Other rules that a user would notice
 - A run that's due before its supplier has run is held, and isn't cut short. It keeps its dates, and
@@ -86,10 +87,13 @@ None.
   job with no line in a night's order. It comes after a bad line, and before a calendar's last date.
 - `begin-record` doesn't read the clock. It's refused if a plan of the night before `--since` is. A
   job that had done nothing is `covered` to the eve of the start, or has no line if that's before
-  the year 0.
-- `finished` keeps the record's text as it is, and ends its last line if that has no line break.
+  the year 0. If no job has a line, the record is one comment.
+- `finished` keeps the record's text as it is, and adds its line at the end.
+- A record that may be cut short is refused for that before any bad line, even if the cut is inside
+  a comment, a character or a CR LF.
 - A NIGHT or DATES on the command line that can't be read exits with 2, as does a record that can't
-  be read or isn't UTF-8. `2027-01-09..2027-01-09` is the same as `2027-01-09`.
+  be read or, apart from such a cut, isn't UTF-8. `2027-01-09..2027-01-09` is the same as
+  `2027-01-09`.
 - `finished` accepts a night after its calendar's last date, by the weekdays and holidays that the
   calendar has. A last date doesn't stop `take-back` either.
 - A run has supplied another if that one's job needs it in today's schedule, they share a date, and

@@ -167,6 +167,11 @@ give the new job a `covered` line, to the eve of the start if it owes every date
 `take-back` aren't refused for this, and a run that's recorded under the new name counts as its line.
 **Swapped or reused names aren't noticed:** a job takes over whatever lines have its name.
 
+**A record that's empty, or doesn't end with a line break, may have been cut short.** Every command
+that reads it exits with 1 and leaves it alone. Check it against what really ran, put back what's
+missing, and end it with a line break. **A cut between two lines isn't noticed,** so the runs after
+it are owed again.
+
 **Moving `start` may spoil a record.** A job's first line is refused if it's `covered` to before the
 eve of the new start, or if it's a run that doesn't begin on the new start.
 
@@ -222,7 +227,8 @@ the number that `time.Date.day_number` gives.
 | `Record(schedule, tonight)`, `record.restore(entry)` | A record as of tonight, from your stored entries in order |
 | `record.check_names()` | Fails with `records.MayBeRenamed` if a job may have been renamed. `backlog` doesn't check that, so call this first |
 | `record.finish(run)` | True if the `FinishedRun` is new, so that you have to store its entry, and false for a retry |
-| `record_files.parse(text, schedule, tonight)`, `record_files.append(edit text, entry)` | A record from a file's text, and that text with one more line |
+| `record_files.parse(text, schedule, tonight)` | A record from a file's text. It fails with `CutShort` unless that ends with a line break |
+| `record_files.text_of(entries)`, `record_files.append(edit text, entry)` | A new record's text, and a text with one more line. Adding a line would hide a cut, so call `parse` first |
 | `record.take_back(run)` | The record without that run, so that you have to drop its stored entry |
 | `record_files.mark_taken_back(edit text, run)` | The text with that run's line as a comment. It judges nothing, so call `take_back` first |
 | `backlog.tonight(record)`, `backlog.catch_up(record)` | The plan of what's left tonight, or until it's all made up |
@@ -332,6 +338,7 @@ runs, including those written by hand, aren't checked against calendars, supplie
 - That the record's file loses no accepted run, and that none is half recorded or half taken back.
   Simulations try a kill, a power loss and a failing disk at each file operation, and commands that
   run at once.
+- That a record that's cut inside a line is refused. Each command is given a cut at every such byte.
 - That taking back marks the right line, and that the text then reads as if it never had that run.
   That's by examples, and against the model.
 - Reading and writing the record's lines, and what `restore` makes of each entry, including which it

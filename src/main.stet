@@ -166,11 +166,7 @@ fn plan_catch_up(loaded: ScheduleFile, downtime: Downtime) -> Plan {
 }
 
 fn begin_record(loaded: ScheduleFile, options: NewRecord) {
-  var text = ""
-  for entry in records.begin(loaded.schedule, options.since.day_number()) {
-    record_files.append(edit text, entry)
-  }
-
+  text = record_files.text_of(records.begin(loaded.schedule, options.since.day_number()))
   io.save_new(options.record.path(), text) catch e {
     if e.reason is :exists { fail RecordExists { path: options.record.text() } }
     fail WriteError.record(e)
@@ -188,7 +184,7 @@ fn change_record(loaded: ScheduleFile, change: Change, options: RecordNow) {
   _ = io.open(path).read_exact(0, 1)
   io.update(path, saved => {
     bytes = saved else fail io.error(path, :missing)
-    var text: Text = bytes.utf8() else fail io.error(path, :not_utf8)
+    var text: Text = record_text(path, bytes)
     var record = parse_record(loaded, text, options.at)
     match change {
       :finish(run) => if record.finish(run) { record_files.append(edit text, :finished(run)) }
@@ -206,15 +202,26 @@ fn change_record(loaded: ScheduleFile, change: Change, options: RecordNow) {
 }
 
 fn load_record(loaded: ScheduleFile, file: cli.File, at: Moment?) -> Record {
-  record = parse_record(loaded, io.read_text(file.path()), at)
+  bytes = io.read(file.path())
+  record = parse_record(loaded, record_text(file.path(), bytes), at)
   record.check_names()
   record
+}
+
+fn record_text(path: Path, bytes: [u8]) -> Str {
+  if bytes.utf8() is some(text) { return text }
+
+  // A cut may fall inside a character.
+  if bytes.trim_partial_char().utf8() is not none { fail record_files.CutShort {} }
+  fail io.error(path, :not_utf8)
 }
 
 // The clock is read after the text, so a run that was added as the date changed isn't past tonight.
 fn parse_record(loaded: ScheduleFile, text: Str, at: Moment?) -> Record {
   tonight = business_date(loaded.clock, at)
-  record_files.parse(text, loaded.schedule, tonight) catch cause { fail BadRecord { cause } }
+  record_files.parse(text, loaded.schedule, tonight) catch record_files.ParseError(cause) {
+    fail BadRecord { cause }
+  }
 }
 
 fn load(file: cli.File) -> ScheduleFile { schedule_files.parse(io.read_text(file.path())) }

@@ -341,17 +341,17 @@ test "finished adds one line, and a retry or a refusal adds none" with scenarios
   })
 }
 
-test "finished keeps the record's text, and doesn't add to its last line" with scenarios {
+test "finished keeps the record's text as it is" with scenarios {
   with_tool(() => {
     for ending in ["", " # by hand", "\r\n# by hand\r"] {
-      text = "\u{feff}covered claims 2027-01-07\r\n2027-01-08 claims 2027-01-08{ending}"
+      text = "\u{feff}covered claims 2027-01-07\r\n2027-01-08 claims 2027-01-08{ending}\n"
       write_file("runs", text)
       expect run_command(finish_friday("claims")) == CommandResult {}
       expect read_file("runs") == text
 
       line = "2027-01-08 premiums 2027-01-01..2027-01-04"
       expect run_command("finished insurer {line} {on_friday}") == CommandResult {}
-      expect read_file("runs") == "{text}\n{line}\n"
+      expect read_file("runs") == "{text}{line}\n"
     }
   })
 }
@@ -361,15 +361,15 @@ test "finished and take-back can name any job that the file can" with scenarios 
     marks = List.filled_by(94, i => Char(u8(33 + i))) + ['é', '\u{a0}', '\u{2028}']
     for name in marks.map(mark => "{mark}a{mark}".replace("#a", "a")) + ["covered", "2027-01-01"] {
       write_file("daily", "start 2027-01-08\ndate changes at 06:00 UTC\njob {name}\nruns daily")
-      write_file("runs", "")
+      write_file("runs", "\n")
       command = "finished daily 2027-01-08 {shlex.join([name])} 2027-01-08 {on_friday}"
       for _ in 0..2 { expect run_command(command) == CommandResult {} }
-      expect read_file("runs") == "2027-01-08 {name} 2027-01-08\n"
+      expect read_file("runs") == "\n2027-01-08 {name} 2027-01-08\n"
 
       expect run_command(command.replace("finished", "take-back")) == CommandResult {}
       expect run_command(command) == CommandResult {}
       expect read_file("runs")
-        == "# taken back: 2027-01-08 {name} 2027-01-08\n2027-01-08 {name} 2027-01-08\n"
+        == "\n# taken back: 2027-01-08 {name} 2027-01-08\n2027-01-08 {name} 2027-01-08\n"
     }
   })
 }
@@ -604,7 +604,7 @@ test "status names each supplier once, in the order of needs, even if it isn't d
     )
     write_file(
       "runs",
-      "covered claims 2027-01-08\ncovered premiums 2027-01-07\ncovered post 2027-01-01",
+      "covered claims 2027-01-08\ncovered premiums 2027-01-07\ncovered post 2027-01-01\n",
     )
     expect run_command("status s {on_friday}") == prints("""
       premiums 2027-01-08 ready
@@ -683,7 +683,7 @@ test "take-back refuses an earlier run, or part of the last" with scenarios {
       2027-01-09 claims 2027-01-09
       2027-01-10 claims 2027-01-10
       2027-01-11 premiums 2027-01-09..2027-01-11
-      2027-01-11 claims 2027-01-11
+      2027-01-11 claims 2027-01-11\n
       """
     write_file("runs", text)
 

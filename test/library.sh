@@ -80,7 +80,7 @@ import insurer/batch/backlog { JobStatus, NextRun, Readiness }
 import insurer/batch/days { Span }
 import insurer/batch/histories { History }
 import insurer/batch/jobs { Job }
-import insurer/batch/record_files { ParseError, UnwritableName }
+import insurer/batch/record_files { CutShort, ParseError, UnwritableName }
 import insurer/batch/records { Entry, FinishedRun, MayBeRenamed, Record, RecordError }
 import insurer/batch/schedules { Schedule }
 
@@ -118,6 +118,9 @@ fn main() {
   record.check_names()
   renamed = record_files.parse(text, Schedule(0, [Job { name: "c", rule: :daily }]), 5)
   renamed.check_names() catch MayBeRenamed(e) { Console.print("{e.old_job} {e.new_job}") }
+
+  whole = record_files.text_of(entries)
+  _ = record_files.parse(whole.trim_end(), schedule, 5) catch CutShort(e) { Console.print("{e}") }
 }
 END
 stet run src/main.stet > out
@@ -130,5 +133,6 @@ line 3: 1970-01-06 is after tonight
 2 # taken back: 1970-01-06 a 1970-01-06
 a 1970-01-06 on 1970-01-06 isn't recorded, or has been taken back already
 a c
+the record may be cut short, and has to be checked and ended with a line break
 END
 diff expected out

@@ -5,7 +5,7 @@ set -eu
 [ -w /dev/full ] || { echo "there's no /dev/full to write to" > "$SKIP_FILE"; exit 0; }
 
 printf 'start 2027-01-01\ndate changes at 06:00 UTC\njob claims\nruns daily\n' > daily
-: > runs
+echo > runs
 for command in "tonight daily" "catch-up daily --since 2027-01-04" "status daily --record runs"; do
   code=0
   "$PROGRAM" $command --at 2027-01-09T20:00:00Z > /dev/full 2> err || code=$?

@@ -47,5 +47,5 @@ pub fn insurer_through(last_date: Str) -> Schedule {
 
 // The insurer's record, from the lines of its file.
 pub fn record_on(tonight: Str, lines: [Str]) -> Record {
-  record_files.parse(lines.join("\n"), insurer(), day(tonight))
+  record_files.parse(lines.join("\n") + "\n", insurer(), day(tonight))
 }

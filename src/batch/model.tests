@@ -552,7 +552,7 @@ fn Ledger.may_take_back(self, listed: [Job], run: Made) -> Bool {
 }
 
 fn Ledger.text(self) -> Text {
-  var text = ""
+  var text = "# A record is never empty.\n"
   for job, last in @begun { text.add("covered {job} {last}\n") }
   for run in @runs { text.add("{run.night} {run.work.job} {run.work.span()}\n") }
   text

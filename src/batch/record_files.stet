@@ -10,7 +10,19 @@ pub type ParseError = file_lines.ParseError
 
 const taken_back_mark = "# taken back: "
 
-pub fn parse(text: Str, take schedule: Schedule, tonight: Day) -> Record fails ParseError {
+pub data CutShort {}
+
+pub CutShort is Shown {
+  fn text(self) -> Text {
+    "the record may be cut short, and has to be checked and ended with a line break"
+  }
+}
+
+pub fn parse(text: Str, take schedule: Schedule, tonight: Day) -> Record
+    fails ParseError | CutShort {
+  // What's left of a line may still read as a run, with fewer dates.
+  if not text.ends_with("\n") { fail CutShort {} }
+
   var record = Record(schedule, tonight)
   for index, raw in file_lines.split(text) {
     if is_taken_back(index + 1, raw) { continue }
@@ -54,6 +66,17 @@ pub data UnwritableName { job: Text }
 
 pub UnwritableName is Shown {
   fn text(self) -> Text { "a record's text can't hold the name `{@job}`" }
+}
+
+// Returns the text of a new record. It's never empty, since that would look cut short.
+pub fn text_of(entries: [Entry]) -> Text fails UnwritableName {
+  if entries.is_empty() {
+    return "# No job had covered a date when this record began.\n"
+  }
+
+  var text = ""
+  for entry in entries { append(edit text, entry) }
+  text
 }
 
 // Adds the entry's line at the end, and leaves the others as they are.

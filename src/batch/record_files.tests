@@ -1,7 +1,7 @@
 import ./helpers { day, insurer, span }
 import ./jobs { Job }
 
-fn record(text: Str) -> Record { parse(text, insurer(), day("2027-01-12")) }
+fn record(text: Str) -> Record { parse("{text}\n", insurer(), day("2027-01-12")) }
 
 // Each job's first uncovered date.
 fn ends(text: Str) -> List<Text> {
@@ -46,6 +46,11 @@ test "a malformed line is refused with its number, even if its job is gone" {
   expect refusal("# note\n\n{line}").starts_with("line 3: ")
 }
 
+test "a text that doesn't end with a line break is refused, before any of its lines" {
+  text = each("", "# note", "covered claims 2027-01-07", "covered claims 2027-01-07\r", "bad\nco")
+  expect parse(text, insurer(), day("2027-01-12")) fails CutShort {}
+}
+
 test "a line that skips or repeats a date is refused" {
   top = "covered claims 2027-01-07\n2027-01-08 claims 2027-01-08\n"
   expect refusal("{top}2027-01-10 claims 2027-01-10")
@@ -78,8 +83,8 @@ test "a line that goes past tonight is refused" {
 }
 
 test "a job may be covered to the eve of a start that's still to come" {
-  expect parse("covered claims 2026-12-31", insurer(), day("2026-12-01")) succeeds
-  expect parse("covered claims 2027-01-01", insurer(), day("2026-12-01")) fails ParseError { .. }
+  expect parse("covered claims 2026-12-31\n", insurer(), day("2026-12-01")) succeeds
+  expect parse("covered claims 2027-01-01\n", insurer(), day("2026-12-01")) fails ParseError { .. }
 }
 
 test "a removed job's lines are ignored" {
@@ -104,6 +109,12 @@ test "a name that wouldn't read back isn't written" {
   job = each("", "#a", "a b", " a", "a\n")
   expect append(edit text, :covered(job, day("2027-01-01"))) fails UnwritableName { .. }
   expect text == "# note"
+}
+
+test "an entry is never added to an unended line" {
+  var text = "# note"
+  append(edit text, :covered("claims", day("2027-01-01")))
+  expect text == "# note\ncovered claims 2027-01-01\n"
 }
 
 test "an entry that's written reads back the same" (
