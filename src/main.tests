@@ -907,3 +907,28 @@ test "a new record can be read, even if no job has a line in it" with scenarios 
       == CommandResult { stdout: run_command(tonight).stdout }
   })
 }
+
+test "a job's name can't begin with a dash, in a schedule or in JOB's place" with scenarios {
+  with_tool(() => {
+    write_file(
+      "s",
+      "start 2027-01-08\ndate changes at 06:00 UTC\njob north-east\nruns daily\njob -north\nruns daily",
+    )
+    expect run_command("plan s --from 2027-01-08 --through 2027-01-08")
+      == refuses(1, "line 5: a job's name can't begin with a dash")
+
+    write_file("runs", begun)
+    verb = each("finished", "take-back")
+    for slip in ["-claims", "--claims", "-health", "-1", "-", "-- -claims"] {
+      result = run_command("{verb} {on_friday} insurer 2027-01-08 {slip} 2027-01-08")
+      expect result.exit_code == 2 and result.stdout == ""
+    }
+
+    for option in ["-h", "--help"] {
+      result = run_command("{verb} insurer 2027-01-08 {option} 2027-01-08 {on_friday}")
+      expect result.exit_code == 0 and result.stdout.starts_with("usage: nightly {verb} ")
+    }
+
+    expect read_file("runs") == begun
+  })
+}
