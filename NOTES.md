@@ -1,7 +1,8 @@
 # Notes
 
 ## Open questions about the spec
-None.
+- Should a job's name have a longest size? Linux passes no argument of 128 KB or more, so a longer
+  name can't be given to `finished`, against rule 12. The spec gives no limit, so it's accepted.
 
 ## Rules that must always hold
 1. Each job's runs cover every date exactly once, weekends and holidays included.
@@ -15,8 +16,8 @@ None.
 9. No plan or catch-up has a night after the last date of a calendar that a job follows.
 10. A calendar's last date can only refuse an answer. It never moves, cuts or drops a run or a link.
 11. `finished` never lets a job repeat or skip a date, or get ahead of a supplier.
-12. What `tonight --record` lists can always be recorded in that order, and a recorded date is never
-    listed to run again unless its run is taken back.
+12. What `tonight --record` lists can always be recorded in that order, for every name that a
+    schedule file accepts. A recorded date is never listed to run again unless its run is taken back.
 13. A run that `finished` accepted stays recorded until it's taken back, and none is half recorded or
     half taken back, even if many commands run at once or the machine crashes.
 14. Editing jobs or calendars never spoils a record, except that nothing is listed while the edit
@@ -94,6 +95,7 @@ None.
 - A NIGHT or DATES on the command line that can't be read exits with 2, as does a record that can't
   be read or, apart from such a cut, isn't UTF-8. `2027-01-09..2027-01-09` is the same as
   `2027-01-09`.
+- A JOB that begins with a dash exits with 2, even `-1` or one after `--`, unless it asks for help.
 - `finished` accepts a night after its calendar's last date, by the weekdays and holidays that the
   calendar has. A last date doesn't stop `take-back` either.
 - A run has supplied another if that one's job needs it in today's schedule, they share a date, and

@@ -184,6 +184,7 @@ and `catch-up` also plan from the schedule's start, which adds about 0.3 seconds
 
 Indentation is optional. Calendars and jobs can come in any order. A `#` that begins a word begins a
 comment, and any other is part of its word. So `PAY#1` is a name, and `runs daily#note` is refused.
+A job's name has to go on a command line, so it can't begin with a dash or have a NUL character.
 
 | Line | Meaning |
 |-|-|
@@ -349,4 +350,4 @@ runs, including those written by hand, aren't checked against calendars, supplie
   the catch-up's first night. These are compared with the model, on generated schedules and records.
 - The command's arguments, output, messages and exit codes, by examples. Scripts run the built
   program on 1,000 jobs, on 10,000 years, with a full disk and with 60 commands at once on a year's
-  record, and use the library from another project.
+  record. They also record runs under odd names, and use the library from another project.

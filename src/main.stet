@@ -25,10 +25,12 @@ type Command =
   | catch_up(schedule: cli.File, Downtime)  // list the runs from now until an outage is made up
   | begin_record(schedule: cli.File, NewRecord)  // create a record of the runs that have finished
   // add a run that has finished to the record
-  | finished(schedule: cli.File, night: Date, job: cli.AnyText, dates: Span, RecordNow)
+  | finished(schedule: cli.File, night: Date, job: JobOperand, dates: Span, RecordNow)
   // take back a job's last recorded run, so that it can be made again
-  | take_back(schedule: cli.File, night: Date, job: cli.AnyText, dates: Span, RecordNow)
+  | take_back(schedule: cli.File, night: Date, job: JobOperand, dates: Span, RecordNow)
   | status(schedule: cli.File, RecordNow)  // say what each job has to run next, and if it can
+
+type JobOperand = Text where not it.starts_with("-"), "can't begin with a dash"
 
 data Period {
   from: Date,     // the first night
@@ -74,9 +76,12 @@ Done is FromText {
   fn read(text: Str) -> Done? {
     (job, date) = text.cut_last('=')
     if job.is_empty() { return none }
-    Done { job, last: try Date.parse(try date) }
+    Done { job: as_typed(job), last: try Date.parse(try date) }
   }
 }
+
+// A few private-use characters are escaped in an argument, but not in the schedule's names.
+fn as_typed(argument: Str) -> Text { system.raw_name_bytes(argument).into_text() else argument }
 
 Command is cli.Cli
 Period is cli.Cli { from as "--from DATE", through as "--through DATE" }
@@ -135,11 +140,11 @@ fn carry_out(command: Command) {
     :status(file, options) => print_status(load_record(load(file), options.record, options.at))
     :begin_record(file, options) => begin_record(load(file), options)
     :finished(file, night, job, dates, options) => {
-      run = FinishedRun { night: night.day_number(), job: job.text(), dates }
+      run = FinishedRun { night: night.day_number(), job: as_typed(job), dates }
       change_record(load(file), :finish(run), options)
     }
     :take_back(file, night, job, dates, options) => {
-      run = FinishedRun { night: night.day_number(), job: job.text(), dates }
+      run = FinishedRun { night: night.day_number(), job: as_typed(job), dates }
       change_record(load(file), :take_back(run), options)
     }
   }

@@ -125,11 +125,11 @@ test "--done can name a job that has = in its name" with scenarios {
   })
 }
 
-// A name can't have a space, or begin with a #.
+// A name can't have a space, or begin with a # or a dash.
 test "--done can name any job that the file can" with scenarios {
   with_tool(() => {
     for mark in List.filled_by(94, i => Char(u8(33 + i))) + ['é'] {
-      name = "{mark}a{mark}{mark}2027-01-01{mark}".trim_prefix("#")
+      name = "{mark}a{mark}{mark}2027-01-01{mark}".trim_prefix("#").trim_prefix("-")
       write_file("daily", "start 2027-01-01\ndate changes at 06:00 UTC\njob {name}\nruns daily")
       done = shlex.join(["--done={name}=2027-01-08"])
       result = run_command("catch-up daily --since 2027-01-08 {done} --at 2027-01-09T20:00:00Z")
@@ -359,7 +359,8 @@ test "finished keeps the record's text as it is" with scenarios {
 test "finished and take-back can name any job that the file can" with scenarios {
   with_tool(() => {
     marks = List.filled_by(94, i => Char(u8(33 + i))) + ['é', '\u{a0}', '\u{2028}']
-    for name in marks.map(mark => "{mark}a{mark}".replace("#a", "a")) + ["covered", "2027-01-01"] {
+    names = marks.map(mark => if mark is '#' | '-' { "a{mark}" } else { "{mark}a{mark}" })
+    for name in names + ["covered", "2027-01-01"] {
       write_file("daily", "start 2027-01-08\ndate changes at 06:00 UTC\njob {name}\nruns daily")
       write_file("runs", "\n")
       command = "finished daily 2027-01-08 {shlex.join([name])} 2027-01-08 {on_friday}"
@@ -923,6 +924,9 @@ test "a job's name can't begin with a dash, in a schedule or in JOB's place" wit
       result = run_command("{verb} {on_friday} insurer 2027-01-08 {slip} 2027-01-08")
       expect result.exit_code == 2 and result.stdout == ""
     }
+
+    expect run_command("{verb} insurer 2027-01-08 -claims 2027-01-08 {on_friday}")
+      == refuses(2, "unknown option -c (see --help)")
 
     for option in ["-h", "--help"] {
       result = run_command("{verb} insurer 2027-01-08 {option} 2027-01-08 {on_friday}")

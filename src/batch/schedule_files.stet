@@ -82,6 +82,17 @@ fn parse_name(heading: Line) -> Text {
   name
 }
 
+// A run is reported by its job's name, so that has to work as an operand on a command line.
+fn parse_job_name(heading: Line) -> Text {
+  name = parse_name(heading)
+  if name.starts_with("-") { fail heading.error("a job's name can't begin with a dash") }
+  if name.contains("\u{0}") {
+    fail heading.error("a job's name can't have a NUL character in it")
+  }
+
+  name
+}
+
 fn parse_calendar(heading: Line, lines: [Line]) -> Calendar {
   var weekdays: Weekdays? = none, holidays = Set<Day>(), valid_through: MonthEnd? = none
   for line in lines {
@@ -103,7 +114,7 @@ fn parse_calendar(heading: Line, lines: [Line]) -> Calendar {
 }
 
 fn parse_job(heading: Line, lines: [Line], named: Map<Text, Calendar>) -> Job {
-  name = parse_name(heading)
+  name = parse_job_name(heading)
   var rule: Rule? = none, calendar: Calendar? = none, cutoff: Cutoff? = none
   var respects_month_ends = false, needs = List<Text>()
   for line in lines {

@@ -133,6 +133,11 @@ test "any name is read whole, and a job has every supplier that its `needs` line
     names.push(name)
   }
 
+  if names.any(name => name.contains("\u{0}")) {
+    expect refusal(text).ends_with("a job's name can't have a NUL character in it")
+    return
+  }
+
   schedule = parse("{text}job last\nruns daily\n{needs}").schedule
   expect schedule.jobs.map(listed => listed.name) == names + ["last"]
   expect schedule.suppliers[names.size].map(id => schedule.jobs[id].name) == names
@@ -237,6 +242,12 @@ test "a mistake in a job is refused" {
   expect refusal("{top}job a\nruns daily\nneeds b") == "a needs b, but there's no such job"
   nth = each("0", "32", "-1", "99999999999999999999")
   expect refusal("{top}job a\nruns on day {nth}") == "line 4: {nth} isn't a number from 1 to 31"
+}
+
+test "a job's name has to suit a command line, but a calendar's needn't" {
+  expect refusal("{top}job a\u{0}b") == "line 3: a job's name can't have a NUL character in it"
+  expect refusal("{top}job -") == "line 3: a job's name can't begin with a dash"
+  expect refusal("{top}calendar -c\nworkdays mon\njob a-\nruns daily\nfollows -c") == "accepted"
 }
 
 test "a job can't count workdays without a calendar" {
