@@ -936,3 +936,19 @@ test "a job's name can't begin with a dash, in a schedule or in JOB's place" wit
     expect read_file("runs") == begun
   })
 }
+
+test "a repeat of take-back isn't refused while the disk can't be synced" with scenarios {
+  with_tool(() => {
+    write_friday_runs()
+    scenarios.set_disk_fault(:error_after(1))
+    for _ in 0..2 {
+      expect run_command(take_back_friday("claims")).exit_code == 3
+      expect read_file("runs") == "{begun}# taken back: {friday_runs}"
+    }
+
+    scenarios.set_disk_fault(:ok)
+    expect run_command(take_back_friday("claims")).exit_code == 1
+    scenarios.power_loss()
+    expect read_file("runs") == "{begun}# taken back: {friday_runs}"
+  })
+}
