@@ -952,3 +952,20 @@ test "a repeat of take-back isn't refused while the disk can't be synced" with s
     expect read_file("runs") == "{begun}# taken back: {friday_runs}"
   })
 }
+
+test "once take-back has succeeded or been refused, no crash brings the run back" with scenarios {
+  with_tool(() => {
+    write_friday_runs()
+
+    // The repeat gets another refusal if its job has been removed meanwhile.
+    write_file("edited", "start 2027-01-01\ndate changes at 06:00 America/New_York")
+    first = take_back_friday("claims")
+    commands = [first, first.replace("january", each("january", "edited"))]
+    results = simulate(() => commands.map(command => run_command(command)))
+    scenarios.power_loss()
+
+    if results.any(result => result.exit_code is 0 | 1) {
+      expect read_file("runs") == "{begun}# taken back: {friday_runs}"
+    }
+  })
+}
