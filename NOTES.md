@@ -29,6 +29,7 @@
     it is, behind `# taken back: `.
 18. Giving a job a fresh name, or cutting the record inside a line, never by itself gets a recorded
     date listed again.
+19. Once `take-back` has succeeded, or its repeat has been refused, no crash brings that run back.
 
 ## Other rules that a user would notice
 - A run that's due before its supplier has run is held, and isn't cut short. It keeps its dates, and
@@ -103,5 +104,7 @@
   night, or under `covered`, doesn't stop the supplier's run from being taken back.
 - `take-back` refuses a removed job as unknown. Its mark goes before a line's indentation and after a
   byte order mark, and nothing else in the text changes.
+- `take-back` syncs the record before it refuses a run for any reason, and exits with 3 if it can't.
+  A refusal of the schedule or of the record's text syncs nothing, and says nothing of the run.
 - If `finished` or `take-back` exits with 3, the record has the whole change or none of it. Each
   waits as long as it takes for its turn, and says so on standard error after ten seconds.

@@ -141,9 +141,11 @@ old lines stay for the auditors.
 - a run that has supplied another: a job that needs it has a recorded run with any of its dates, on
   the same night or later. Take that one back first.
 
-After a crash, or an exit with 3, repeat the command. If it had worked, it's refused, and never takes
-back an earlier run. A run is known only by its night, job and dates, though. So a late retry of
-`finished` records it again, and a late repeat of `take-back` takes back a rerun on the same night.
+After a crash, or an exit with 3, repeat the command. If it had worked, the run is refused, and an
+earlier one is never taken back. That refusal only comes once the record is safely on disk, and until
+then the command exits with 3. A run is known only by its night, job and dates, though. So a late
+retry of `finished` records it again, and a late repeat of `take-back` takes back a rerun on the same
+night.
 
 ## The record's file
 
@@ -336,9 +338,9 @@ runs, including those written by hand, aren't checked against calendars, supplie
   a run that was really made. What's proved of links is about one plan's own runs.
 - Reading the file, by examples and by reading back generated schedules. That includes that a name
   is read whole, and that a job gets every supplier that its `needs` lines name.
-- That the record's file loses no accepted run, and that none is half recorded or half taken back.
-  Simulations try a kill, a power loss and a failing disk at each file operation, and commands that
-  run at once.
+- That the record's file loses no accepted run, that none is half recorded or half taken back, and
+  that none comes back once `take-back` has succeeded or refused its repeat. Simulations try a kill,
+  a power loss and a failing disk at each file operation, and commands that run at once.
 - That a record that's cut inside a line is refused. Each command is given a cut at every such byte.
 - That taking back marks the right line, and that the text then reads as if it never had that run.
   That's by examples, and against the model.

@@ -9,7 +9,7 @@ import ./batch/days { Day, Span, date_of }
 import ./batch/outages { Outage }
 import ./batch/plans { Plan }
 import ./batch/record_files
-import ./batch/records { FinishedRun, Record }
+import ./batch/records { FinishedRun, Record, RecordError }
 import ./batch/schedule_files { ScheduleFile }
 
 // No command lists runs from a record in which a job may have been renamed.
@@ -187,6 +187,10 @@ fn change_record(loaded: ScheduleFile, change: Change, options: RecordNow) {
 
   // An update's failure doesn't tell reading from saving, so this tries a read first.
   _ = io.open(path).read_exact(0, 1)
+
+  // A refused `take-back` may be the repeat of one that wasn't synced. So its refusal waits for the
+  // update, which syncs the file even if the text is unchanged.
+  var refusal: RecordError? = none
   io.update(path, saved => {
     bytes = saved else fail io.error(path, :missing)
     var text: Text = record_text(path, bytes)
@@ -194,8 +198,9 @@ fn change_record(loaded: ScheduleFile, change: Change, options: RecordNow) {
     match change {
       :finish(run) => if record.finish(run) { record_files.append(edit text, :finished(run)) }
       :take_back(run) => {
-        record.take_back(run)
-        record_files.mark_taken_back(edit text, run)
+        refusal = none  // An update starts again if an editor saves the file meanwhile.
+        record.take_back(run) catch e { refusal = e }
+        if refusal is none { record_files.mark_taken_back(edit text, run) }
       }
     }
 
@@ -204,6 +209,8 @@ fn change_record(loaded: ScheduleFile, change: Change, options: RecordNow) {
     if e.reason is :missing | :not_utf8 { fail e }
     fail WriteError.record(e)
   }
+
+  if refusal is some(e) { fail e }
 }
 
 fn load_record(loaded: ScheduleFile, file: cli.File, at: Moment?) -> Record {

@@ -960,11 +960,14 @@ test "once take-back has succeeded or been refused, no crash brings the run back
     // The repeat gets another refusal if its job has been removed meanwhile.
     write_file("edited", "start 2027-01-01\ndate changes at 06:00 America/New_York")
     first = take_back_friday("claims")
-    commands = [first, first.replace("january", each("january", "edited"))]
-    results = simulate(() => commands.map(command => run_command(command)))
+    repeat = first.replace("january", each("january", "edited"))
+    exit_codes = simulate(() => [first, repeat].map(command => run_command(command).exit_code))
+    answered_from = read_file("runs")
     scenarios.power_loss()
 
-    if results.any(result => result.exit_code is 0 | 1) {
+    is_answered = exit_codes[1] is 0 | 1
+    if is_answered { expect read_file("runs") == answered_from }
+    if exit_codes[0] is 0 | 1 or (is_answered and repeat == first) {
       expect read_file("runs") == "{begun}# taken back: {friday_runs}"
     }
   })
