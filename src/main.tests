@@ -972,3 +972,14 @@ test "once take-back has succeeded or been refused, no crash brings the run back
     }
   })
 }
+
+test "finished and take-back exit with 2 if the disk fails as they read" with scenarios {
+  with_tool(() => {
+    write_friday_runs()
+    command = each(finish_friday("reserves"), take_back_friday("claims"))
+
+    // The first read is the schedule's.
+    expect simulate(replay: "error(Fs.read, 2, failed(other))", () => run_command(command))
+      == refuses(2, "\"runs\": the system reported an error")
+  })
+}
