@@ -983,3 +983,19 @@ test "finished and take-back exit with 2 if the disk fails as they read" with sc
       == refuses(2, "\"runs\": the system reported an error")
   })
 }
+
+test "every command answers a failed read of either file as status does" with scenarios {
+  with_tool(() => {
+    (schedule, record) = daily_files([:ran])
+    write_file("s", schedule)
+    write_file("runs", record)
+
+    (call, path) = each((1, "s"), (2, "runs"))
+    reason: system.FsError = each(:other, :denied, :missing, :too_many)
+    command = "{each(record_readers)} {on_friday}"
+    fault = "error(Fs.read, {call}, failed({reason.name}))"
+    expect simulate(replay: fault, () => run_command(command))
+      == refuses(2, "{io.Error { path, reason }}")
+    expect read_file("runs") == record
+  })
+}
