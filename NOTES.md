@@ -104,6 +104,8 @@
   night, or under `covered`, doesn't stop the supplier's run from being taken back.
 - `take-back` refuses a removed job as unknown. Its mark goes before a line's indentation and after a
   byte order mark, and nothing else in the text changes.
+- Saving reads the record again, to see that no editor has changed it. A disk error there is a failed
+  save, and exits with 3. So may one that comes and goes after the record has been read whole.
 - `take-back` syncs the record before it refuses a run for any reason, and exits with 3 if it can't.
   A refusal of the schedule or of the record's text syncs nothing, and says nothing of the run.
 - If `finished` or `take-back` exits with 3, the record has the whole change or none of it. Each

@@ -180,37 +180,49 @@ fn begin_record(loaded: ScheduleFile, options: NewRecord) {
 
 type Change = finish(FinishedRun) | take_back(FinishedRun)
 
-// Updates take turns, and replace the whole file. A line that was added in place could be torn by a
-// crash, and `2027-01-09..2027-01-11` cut short may still read as a run.
+// A refused `take-back` may be the repeat of one that wasn't synced. So this returns that refusal,
+// to be reported once the update is over.
+fn apply(change: Change, edit record: Record, edit text: Text) -> RecordError? {
+  match change {
+    :finish(run) => if record.finish(run) { record_files.append(edit text, :finished(run)) }
+    :take_back(run) => {
+      record.take_back(run) catch refusal { return refusal }
+      record_files.mark_taken_back(edit text, run)
+    }
+  }
+
+  none
+}
+
+// Updates take turns, and replace the whole file, since a line that was added in place could be
+// torn by a crash. They sync it even if its text is unchanged.
 fn change_record(loaded: ScheduleFile, change: Change, options: RecordNow) {
   path = options.record.path()
 
   // An update's failure doesn't tell reading from saving, so this tries a read first.
-  _ = io.open(path).read_exact(0, 1)
-
-  // A refused `take-back` may be the repeat of one that wasn't synced. So its refusal waits for the
-  // update, which syncs the file even if the text is unchanged.
-  var refusal: RecordError? = none
+  check_readable(path)
+  var was_read = false, refusal: RecordError? = none
   io.update(path, saved => {
+    was_read = true
     bytes = saved else fail io.error(path, :missing)
     var text: Text = record_text(path, bytes)
     var record = parse_record(loaded, text, options.at)
-    match change {
-      :finish(run) => if record.finish(run) { record_files.append(edit text, :finished(run)) }
-      :take_back(run) => {
-        refusal = none  // An update starts again if an editor saves the file meanwhile.
-        record.take_back(run) catch e { refusal = e }
-        if refusal is none { record_files.mark_taken_back(edit text, run) }
-      }
-    }
-
+    refusal = apply(change, edit record, edit text)
     text.into_bytes()
   }) catch io.Error(e) {
     if e.reason is :missing | :not_utf8 { fail e }
+
+    // The disk may have failed during the wait for a turn.
+    if not was_read { check_readable(path) }
     fail WriteError.record(e)
   }
 
   if refusal is some(e) { fail e }
+}
+
+fn check_readable(path: Path) {
+  _ = io.open(path).read_exact(0, 1)  // This refuses a pipe, which may have no end.
+  _ = io.read(path)
 }
 
 fn load_record(loaded: ScheduleFile, file: cli.File, at: Moment?) -> Record {

@@ -978,8 +978,13 @@ test "finished and take-back exit with 2 if the disk fails as they read" with sc
     write_friday_runs()
     command = each(finish_friday("reserves"), take_back_friday("claims"))
 
-    // The first read is the schedule's.
-    expect simulate(replay: "error(Fs.read, 2, failed(other))", () => run_command(command))
+    // The first read is the schedule's. The third comes once it's the command's turn.
+    faults = each(
+      "error(Fs.read, 2, failed(other))",
+      "error(Fs.read, 3, failed(other)), error(Fs.read, 4, failed(other))",
+    )
+
+    expect simulate(replay: faults, () => run_command(command))
       == refuses(2, "\"runs\": the system reported an error")
   })
 }
