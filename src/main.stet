@@ -268,8 +268,11 @@ fn print_plan(plan: Plan) {
 }
 
 fn print_status(record: Record) {
-  lines = backlog.status(record).map(status => "{status_line(status, record.tonight)}\n")
-  io.with_stdout(add => add(lines.join(""))) catch e { fail WriteError.output(e) }
+  print_lines(backlog.status(record).map(status => status_line(status, record.tonight)))
+}
+
+fn print_lines(lines: [Text]) {
+  io.with_stdout(add => for line in lines { add("{line}\n") }) catch e { fail WriteError.output(e) }
 }
 
 fn status_line(status: JobStatus, tonight: Day) -> Text {
@@ -291,10 +294,20 @@ fn report(exit_code: u8, message: Str) -> u8 {
   io.report(exit_code, "nightly: {system.unquoted_line(message)}")
 }
 
+// This prints the help itself, so that losing it is reported like any other lost output.
+fn read_and_carry_out() {
+  command = cli.read<Command>("nightly", prints_help: false) catch e {
+    if e.reason is not :help { fail e }
+    return print_lines(e.help.map(line => "{line}"))
+  }
+
+  carry_out(command)
+}
+
 fn main() -> u8 {
-  command = cli.read<Command>("nightly") catch e { return cli.report(e) }
-  carry_out(command) catch e {
+  read_and_carry_out() catch e {
     exit_code: u8 = match e {
+      cli.Error(mistake) => return cli.report(mistake)
       io.Error(_) => 2
       WriteError(_) => 3
       else => 1
