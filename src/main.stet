@@ -221,8 +221,8 @@ fn change_record(loaded: ScheduleFile, change: Change, options: RecordNow) {
 }
 
 fn check_readable(path: Path) {
-  _ = io.open(path).read_exact(0, 1)  // This refuses a pipe, which may have no end.
-  _ = io.read(path)
+  // A pipe or a device may have no end, and the update refuses it anyway.
+  if io.stat(path)?.kind is none | some(:file | :folder) { _ = io.read(path) }
 }
 
 fn load_record(loaded: ScheduleFile, file: cli.File, at: Moment?) -> Record {

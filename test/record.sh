@@ -61,3 +61,9 @@ mkdir folder
 status=0
 "$PROGRAM" finished large 2025-01-01 load1 2025-01-01 --record folder 2> err || status=$?
 expect_equal "the exit code for a folder" 2 "$status"
+
+# Nothing writes to this pipe, so reading it would never end.
+mkfifo pipe
+status=0
+timeout 30 "$PROGRAM" finished large 2025-01-01 load1 2025-01-01 --record pipe 2> err || status=$?
+expect_equal "the exit code for a pipe" 3 "$status"
