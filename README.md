@@ -309,7 +309,8 @@ planned, as `plan` does.
 - If a supplier had covered a recorded run's dates by that run's night, taking back another run
   never uncovers them.
 - If one of the stored entries is for a job that isn't in the schedule, and a job of the schedule has
-  none, `check_names` refuses the record. The command never plans from a record that it would refuse.
+  none, `check_names` refuses the record. The command never plans from a record that fails that
+  check. Getting the entries from the file's lines is only tested.
 
 These go by the jobs and `needs` in today's schedule. So a run can be taken back although it supplied
 a job that has since been removed, no longer needs it, or has those dates under `covered`. Stored

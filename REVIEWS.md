@@ -1,5 +1,7 @@
 # Reviews
 
+Both bugs below have since been fixed, as have gaps 4, 5 and 14.
+
 ## 2027-01-07, after `take-back` was added
 
 ### Bug: `finished` and `take-back` fail for a job whose name begins with a dash
