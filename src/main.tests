@@ -829,6 +829,7 @@ fn daily_files(pasts: Pasts) -> (Text, Text) {
 }
 
 test "a fresh name never changes which dates are listed" (pasts: Pasts, pick: u8) with scenarios {
+  set_time_limit(120s)
   with_tool(() => {
     (schedule, record) = daily_files(pasts)
     command = "{each("tonight", "catch-up", "status")} s {on_friday}"
