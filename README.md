@@ -187,6 +187,8 @@ and `catch-up` also plan from the schedule's start, which adds about 0.3 seconds
 Indentation is optional. Calendars and jobs can come in any order. A `#` that begins a word begins a
 comment, and any other is part of its word. So `PAY#1` is a name, and `runs daily#note` is refused.
 A job's name has to go on a command line, so it can't begin with a dash or have a NUL character.
+It has no longest size, but Linux passes no argument of 128 KB or more, so `finished` can't be given one
+that long.
 
 | Line | Meaning |
 |-|-|
