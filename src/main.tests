@@ -3,58 +3,117 @@ import shlex
 import tasks
 import server/scenarios { CommandResult, main_host, read_file, run_command, write_file }
 
-const insurer: [u8] = embed "../examples/insurer.schedule"
+pub const insurer: [u8] = embed "../examples/insurer.schedule"
 
-fn with_tool(scene: fn()) {
+// Runs the scene on a machine that has the example's schedule in the file `insurer`.
+pub fn with_tool(scene: fn()) {
   scenarios.run(main, autostart: false, () => {
     write_file("insurer", insurer)
     scene()
   })
 }
 
-fn prints(lines: Str) -> CommandResult { CommandResult { stdout: "{lines}\n" } }
+pub fn prints(lines: Str) -> CommandResult { CommandResult { stdout: "{lines}\n" } }
 
-fn refuses(exit_code: u8, message: Str) -> CommandResult {
+pub fn refuses(exit_code: u8, message: Str) -> CommandResult {
   CommandResult { exit_code, stderr: "nightly: {message}\n" }
 }
 
-test "a plan shows each run's night, dates and links" with scenarios {
-  with_tool(() => {
-    expect run_command("plan insurer --from 2027-01-31 --through 2027-02-01") == prints("""
-      2027-01-31 claims 2027-01-31
-      2027-02-01 premiums 2027-01-30..2027-01-31
-      2027-02-01 premiums 2027-02-01
-      2027-02-01 claims 2027-02-01
-      2027-02-01 reserves 2027-01-30 (due 2027-01-30)
-        after premiums 2027-01-30..2027-01-31 on 2027-02-01
-        after claims 2027-01-30 on 2027-01-30
-      2027-02-01 reserves 2027-01-31 (due 2027-01-31)
-        after premiums 2027-01-30..2027-01-31 on 2027-02-01
-        after claims 2027-01-31 on 2027-01-31
-      2027-02-01 reserves 2027-02-01
-        after premiums 2027-02-01 on 2027-02-01
-        after claims 2027-02-01 on 2027-02-01
-      """)
-  })
+pub fn expires(last_date: Str) -> CommandResult {
+  refuses(1, "premiums follows a calendar that's only valid through {last_date}")
 }
 
-test "tonight lasts until the business date changes" with scenarios {
-  with_tool(() => {
-    expect run_command("tonight insurer --at 2027-01-10T05:59:00-05:00")
-      == prints("2027-01-09 claims 2027-01-09")
-
-    expect run_command("tonight insurer --at 2027-01-10T11:00:00Z")
-      == prints("2027-01-10 claims 2027-01-10")
-  })
+pub fn may_be_renamed(old_job: Str, new_job: Str) -> CommandResult {
+  refuses(
+    1,
+    "the record has a line for {old_job}, which isn't in the schedule, and none for {new_job}. "
+      + "If a job was renamed, rename its old lines. Otherwise give the new job a `covered` line",
+  )
 }
 
-test "without --at, tonight goes by the clock" with scenarios {
-  with_tool(() => {
-    write_file("daily", "start 1970-01-01\ndate changes at 00:00 UTC\njob a\nruns daily")
-    today = time.date(Clock.now())
-    expect run_command("tonight daily") == prints("{today} a {today}")
-  })
+// Writes the file `january`, which is the insurer with a calendar that ends then.
+pub fn write_january() {
+  write_file("january", insurer.replace("2027-12-31", "2027-01-31"))
 }
+
+// Writes the file `s`. `lines` end the banking calendar, from line 5 on, and `more` ends the file.
+pub fn write_banking(lines: Str, more: Str = "") {
+  write_file(
+    "s",
+    """
+      start 2027-01-01
+      date changes at 06:00 America/New_York
+      calendar banking
+        workdays mon tue wed thu fri
+        {lines}
+      job premiums
+        follows banking
+        runs every workday
+        respects month ends
+      job claims
+        runs daily
+      {more}
+      """,
+  )
+}
+
+// The options for the record in the file `runs`, on the evenings of January 8 and 9.
+pub const on_friday = "--record runs --at 2027-01-08T20:00:00-05:00"
+pub const on_saturday = "--record runs --at 2027-01-09T20:00:00-05:00"
+
+pub fn finish_friday(job: Str) -> Text {
+  "finished insurer 2027-01-08 {job} 2027-01-08 {on_friday}"
+}
+
+pub fn take_back_friday(job: Str) -> Text {
+  "take-back january 2027-01-08 {job} 2027-01-08 {on_saturday}"
+}
+
+pub const begin_on_friday = "begin-record insurer --record runs --since 2027-01-08"
+
+// The insurer's record, as it's begun on Friday, January 8.
+pub const begun = "covered premiums 2027-01-07\ncovered claims 2027-01-07\n"
+  + "covered reserves 2027-01-07\ncovered close 2026-12-31\n"
+
+pub const friday_runs =
+  "2027-01-08 claims 2027-01-08  # from the first feed\n2027-01-08 premiums 2027-01-08\n"
+
+pub fn write_friday_runs() {
+  write_january()
+  write_file("runs", "{begun}{friday_runs}")
+}
+
+// What a record may have of a daily job named JOB that starts on January 6.
+pub table Past    | lines: Str {
+  nothing         | ""
+  taken_back      | "# taken back: 2027-01-06 JOB 2027-01-06\n"
+  covered_to_eve  | "covered JOB 2027-01-05\n"
+  covered         | "covered JOB 2027-01-07\n"
+  ran             | "2027-01-07 JOB 2027-01-06..2027-01-07\n"
+  covered_and_ran | "covered JOB 2027-01-06\n2027-01-08 JOB 2027-01-07..2027-01-08\n"
+}
+
+pub type Pasts = List<Past> where 1 <= it.size <= 4
+
+// Returns a schedule and its record, with jobs that are named job0, job1 and so on.
+pub fn daily_files(pasts: Pasts) -> (Text, Text) {
+  var schedule = "start 2027-01-06\ndate changes at 06:00 UTC\n", record = "# Begun by hand.\n"
+  for i, past in pasts {
+    schedule.add("job job{i}\nruns daily\n")
+    record.add(past.lines.replace("JOB", "job{i}"))
+  }
+
+  (schedule, record)
+}
+
+// Each command that reads a record, for the schedule of `daily_files`.
+pub const record_readers: List<Text> = [
+  "tonight s",
+  "catch-up s",
+  "status s",
+  "finished s 2027-01-08 job0 2027-01-08",
+  "take-back s 2027-01-07 job0 2027-01-06..2027-01-07",
+]
 
 test "a bad schedule exits with 1, and a bad command line or file with 2" with scenarios {
   with_tool(() => {
@@ -66,51 +125,6 @@ test "a bad schedule exits with 1, and a bad command line or file with 2" with s
     expect run_command("tonight x") == refuses(2, "\"x\": no such file or folder")
     backward = run_command("plan insurer --from 2027-01-02 --through 2027-01-01")
     expect backward.exit_code == 2 and backward.stderr.contains("--from is after --through")
-  })
-}
-
-test "a run that no workday is left for is refused, and not left out" with scenarios {
-  with_tool(() => {
-    write_file(
-      "last",
-      "start 9999-12-28\ndate changes at 00:00 UTC\ncalendar c\nworkdays mon\njob a\nruns daily\nfollows c",
-    )
-    expect run_command("plan last --from 9999-12-28 --through 9999-12-28")
-      == refuses(1, "a has a run to make, but no workday left before the year 10000")
-  })
-}
-
-test "a catch-up lists what's left, and says when it's over" with scenarios {
-  with_tool(() => {
-    result = run_command(
-      "catch-up insurer --since 2027-01-08 --done claims=2027-01-08 --at 2027-01-09T20:00:00-05:00"
-    )
-
-    expect result.exit_code == 0
-    expect result.stderr == "nightly: back on plan after the night of 2027-01-11\n"
-    expect result.stdout.lines().filter(line => not line.starts_with(" ")) == [
-      "2027-01-09 claims 2027-01-09",
-      "2027-01-10 claims 2027-01-10",
-      "2027-01-11 premiums 2027-01-08 (due 2027-01-08)",
-      "2027-01-11 premiums 2027-01-09..2027-01-11",
-      "2027-01-11 claims 2027-01-11",
-      "2027-01-11 reserves 2027-01-08 (due 2027-01-08)",
-      "2027-01-11 reserves 2027-01-09 (due 2027-01-09)",
-      "2027-01-11 reserves 2027-01-10 (due 2027-01-10)",
-      "2027-01-11 reserves 2027-01-11",
-    ]
-  })
-}
-
-test "a catch-up isn't over while a job is ahead of its plan" with scenarios {
-  with_tool(() => {
-    result = run_command(
-      "catch-up insurer --since 2027-01-12 --done close=2027-01-05 --at 2027-01-13T20:00:00-05:00"
-    )
-
-    expect result.stderr == "nightly: back on plan after the night of 2027-02-03\n"
-    expect result.stdout.lines().filter(line => line.contains(" close "))
-      == ["2027-02-03 close 2027-01-06..2027-01-31"]
   })
 }
 
@@ -134,31 +148,6 @@ test "--done can name any job that the file can" with scenarios {
       done = shlex.join(["--done={name}=2027-01-08"])
       result = run_command("catch-up daily --since 2027-01-08 {done} --at 2027-01-09T20:00:00Z")
       expect result.exit_code == 0 and result.stdout == "2027-01-09 {name} 2027-01-09\n"
-    }
-  })
-}
-
-test "a catch-up refuses progress that can't be right" with scenarios {
-  with_tool(() => {
-    command = "catch-up insurer --since 2027-01-08 --at 2027-01-09T20:00:00-05:00"
-    expect run_command("{command} --done reserves=2027-01-08")
-      == refuses(1, "reserves can't have covered 2027-01-08, since premiums hasn't")
-
-    expect run_command("{command} --done claim=2027-01-08")
-      == refuses(1, "there's no job named claim")
-    expect run_command("{command} --done claims=2027-01-10")
-      == refuses(1, "claims can't have covered a date after tonight")
-    expect run_command("{command} --done close=2026-12-30")
-      == refuses(1, "close can't have stopped before the eve of the schedule's start")
-    expect run_command("catch-up insurer --since 2027-01-10 --at 2027-01-10T05:59:00-05:00")
-      == refuses(1, "the outage can't begin after tonight")
-
-    twice = run_command("{command} --done claims=2027-01-08 --done claims=2027-01-07")
-    expect twice.exit_code == 2 and twice.stderr.contains("--done names a job twice")
-
-    for done in ["claims", "claims=", "claims=soon", "=2027-01-08"] {
-      expect run_command("{command} --done {done}")
-        == refuses(2, "--done must be a job and a date, such as claims=2027-01-08 (see --help)")
     }
   })
 }
@@ -228,31 +217,6 @@ test "a # begins a comment only where it begins a word" with scenarios {
   })
 }
 
-// Writes the file `s`. `lines` end the banking calendar, from line 5 on, and `more` ends the file.
-fn write_banking(lines: Str, more: Str = "") {
-  write_file(
-    "s",
-    """
-      start 2027-01-01
-      date changes at 06:00 America/New_York
-      calendar banking
-        workdays mon tue wed thu fri
-        {lines}
-      job premiums
-        follows banking
-        runs every workday
-        respects month ends
-      job claims
-        runs daily
-      {more}
-      """,
-  )
-}
-
-fn expires(last_date: Str) -> CommandResult {
-  refuses(1, "premiums follows a calendar that's only valid through {last_date}")
-}
-
 test "a plan goes up to a calendar's last date, though runs are held past it" with scenarios {
   with_tool(() => {
     write_banking(
@@ -318,13 +282,6 @@ test "a wrong date in a calendar exits with 1, and gives its line" with scenario
       == refuses(1, "line 5: 2027-01-01#note isn't a date, as in 2027-01-31")
   })
 }
-
-const begun = "covered premiums 2027-01-07\ncovered claims 2027-01-07\n"
-  + "covered reserves 2027-01-07\ncovered close 2026-12-31\n"
-
-const on_friday = "--record runs --at 2027-01-08T20:00:00-05:00"
-
-fn finish_friday(job: Str) -> Text { "finished insurer 2027-01-08 {job} 2027-01-08 {on_friday}" }
 
 test "finished adds one line, and a retry or a refusal adds none" with scenarios {
   with_tool(() => {
@@ -439,8 +396,6 @@ test "no accepted run is lost when several finish at once and the machine fails"
   })
 }
 
-const begin_on_friday = "begin-record insurer --record runs --since 2027-01-08"
-
 test "begin-record writes a line for each job, and refuses an existing file" with scenarios {
   with_tool(() => {
     expect run_command(begin_on_friday) == CommandResult {}
@@ -465,11 +420,6 @@ test "only one of two commands begins a record" with scenarios {
   with_tool(
     () => scenarios.check_concurrent(begin_on_friday, begin_on_friday.replace("-08", "-12"))
   )
-}
-
-// Writes the file `january`, which is the insurer with a calendar that ends then.
-fn write_january() {
-  write_file("january", insurer.replace("2027-12-31", "2027-01-31"))
 }
 
 test "tonight goes on from a record, and links to its runs" with scenarios {
@@ -528,8 +478,6 @@ test "tonight is listed though a calendar ends before the catch-up would" with s
       == expires("2027-01-31")
   })
 }
-
-const on_saturday = "--record runs --at 2027-01-09T20:00:00-05:00"
 
 // On Friday the premiums fail, and only the claims finish.
 fn fail_on_friday() {
@@ -637,18 +585,6 @@ test "each command refuses a bad line of the record, and exits with 2 if there's
       == refuses(1, "in the record, line 5: claims would skip 2027-01-09, its first uncovered date")
     expect read_file("runs") == text
   })
-}
-
-fn take_back_friday(job: Str) -> Text {
-  "take-back january 2027-01-08 {job} 2027-01-08 {on_saturday}"
-}
-
-const friday_runs =
-  "2027-01-08 claims 2027-01-08  # from the first feed\n2027-01-08 premiums 2027-01-08\n"
-
-fn write_friday_runs() {
-  write_january()
-  write_file("runs", "{begun}{friday_runs}")
 }
 
 test "a run that's taken back stays as a comment, and is owed again" with scenarios {
@@ -781,14 +717,6 @@ test "take-back loses no run that finishes at once, even if the machine fails" w
   })
 }
 
-fn may_be_renamed(old_job: Str, new_job: Str) -> CommandResult {
-  refuses(
-    1,
-    "the record has a line for {old_job}, which isn't in the schedule, and none for {new_job}. "
-      + "If a job was renamed, rename its old lines. Otherwise give the new job a `covered` line",
-  )
-}
-
 test "after a rename nothing is listed, but runs still finish and are taken back" with scenarios {
   with_tool(() => {
     write_file("s", insurer.replace("premiums", "collect"))
@@ -803,30 +731,7 @@ test "after a rename nothing is listed, but runs still finish and are taken back
   })
 }
 
-// What a record may have of a daily job named JOB that starts on January 6.
-table Past        | lines: Str {
-  nothing         | ""
-  taken_back      | "# taken back: 2027-01-06 JOB 2027-01-06\n"
-  covered_to_eve  | "covered JOB 2027-01-05\n"
-  covered         | "covered JOB 2027-01-07\n"
-  ran             | "2027-01-07 JOB 2027-01-06..2027-01-07\n"
-  covered_and_ran | "covered JOB 2027-01-06\n2027-01-08 JOB 2027-01-07..2027-01-08\n"
-}
-
 fn Past.has_line(self) -> Bool { self is not :nothing | :taken_back }
-
-type Pasts = List<Past> where 1 <= it.size <= 4
-
-// Returns a schedule and its record, with jobs that are named job0, job1 and so on.
-fn daily_files(pasts: Pasts) -> (Text, Text) {
-  var schedule = "start 2027-01-06\ndate changes at 06:00 UTC\n", record = "# Begun by hand.\n"
-  for i, past in pasts {
-    schedule.add("job job{i}\nruns daily\n")
-    record.add(past.lines.replace("JOB", "job{i}"))
-  }
-
-  (schedule, record)
-}
 
 test "a fresh name never changes which dates are listed" (pasts: Pasts, pick: u8) with scenarios {
   set_time_limit(120s)
@@ -868,15 +773,6 @@ test "a record that's emptied, or has a span cut to its first date, is refused" 
     expect run_command("{verb} --record runs --at 2027-01-11T20:00:00-05:00") == cut_short()
   })
 }
-
-// Each command that reads a record, for the schedule of `daily_files`.
-const record_readers: List<Text> = [
-  "tonight s",
-  "catch-up s",
-  "status s",
-  "finished s 2027-01-08 job0 2027-01-08",
-  "take-back s 2027-01-07 job0 2027-01-06..2027-01-07",
-]
 
 test "every command refuses a cut at any byte inside a line, and leaves the file" with scenarios {
   with_tool(() => {
