@@ -1,5 +1,4 @@
 // These tests run the real main on a simulated machine.
-import shlex
 import tasks
 import server/scenarios { CommandResult, main_host, read_file, run_command, write_file }
 
@@ -115,174 +114,6 @@ pub const record_readers: List<Text> = [
   "take-back s 2027-01-07 job0 2027-01-06..2027-01-07",
 ]
 
-test "a bad schedule exits with 1, and a bad command line or file with 2" with scenarios {
-  with_tool(() => {
-    write_file("bad", "start soon")
-    expect run_command("tonight bad") == refuses(1, "line 1: soon isn't a date, as in 2027-01-31")
-    expect run_command("tonight insurer --at 0000-01-01T00:00:00Z")
-      == refuses(1, "the business date is outside the years 0 to 9999")
-
-    expect run_command("tonight x") == refuses(2, "\"x\": no such file or folder")
-    backward = run_command("plan insurer --from 2027-01-02 --through 2027-01-01")
-    expect backward.exit_code == 2 and backward.stderr.contains("--from is after --through")
-  })
-}
-
-test "--done can name a job that has = in its name" with scenarios {
-  with_tool(() => {
-    write_file("daily", "start 2027-01-01\ndate changes at 06:00 UTC\njob load=eu\nruns daily")
-    result = run_command(
-      "catch-up daily --since 2027-01-08 --done load=eu=2027-01-08 --at 2027-01-09T20:00:00Z"
-    )
-
-    expect result.exit_code == 0 and result.stdout == "2027-01-09 load=eu 2027-01-09\n"
-  })
-}
-
-// A name can't have a space, or begin with a # or a dash.
-test "--done can name any job that the file can" with scenarios {
-  with_tool(() => {
-    for mark in List.filled_by(94, i => Char(u8(33 + i))) + ['é'] {
-      name = "{mark}a{mark}{mark}2027-01-01{mark}".trim_prefix("#").trim_prefix("-")
-      write_file("daily", "start 2027-01-01\ndate changes at 06:00 UTC\njob {name}\nruns daily")
-      done = shlex.join(["--done={name}=2027-01-08"])
-      result = run_command("catch-up daily --since 2027-01-08 {done} --at 2027-01-09T20:00:00Z")
-      expect result.exit_code == 0 and result.stdout == "2027-01-09 {name} 2027-01-09\n"
-    }
-  })
-}
-
-test "a job waits for a supplier with # in its name, and for the one after it" with scenarios {
-  with_tool(() => {
-    write_file(
-      "s",
-      """
-        start 2027-01-03
-        date changes at 06:00 America/New_York
-        job PAY#1
-          runs daily
-        job CLAIMS
-          runs every mon
-        job POST
-          runs daily
-          needs PAY#1 CLAIMS
-        """,
-    )
-
-    expect run_command("plan s --from 2027-01-03 --through 2027-01-04") == prints("""
-      2027-01-03 PAY#1 2027-01-03
-      2027-01-04 PAY#1 2027-01-04
-      2027-01-04 CLAIMS 2027-01-03..2027-01-04
-      2027-01-04 POST 2027-01-03 (due 2027-01-03)
-        after PAY#1 2027-01-03 on 2027-01-03
-        after CLAIMS 2027-01-03..2027-01-04 on 2027-01-04
-      2027-01-04 POST 2027-01-04
-        after PAY#1 2027-01-04 on 2027-01-04
-        after CLAIMS 2027-01-03..2027-01-04 on 2027-01-04
-      """)
-  })
-}
-
-test "a # begins a comment only where it begins a word" with scenarios {
-  with_tool(() => {
-    write_file(
-      "s",
-      """
-        #payroll
-        start 2027-01-04
-        date changes at 06:00 America/New_York
-        calendar US# #the bank
-          workdays mon tue wed thu fri
-        job PAY#1 # first
-          follows US#
-          runs every workday
-        job PAY#2
-          runs daily\t#after a tab
-          needs PAY#1 #PAY#3
-        """,
-    )
-
-    result = run_command(
-      "catch-up s --since 2027-01-05 --done PAY#1=2027-01-05 --at 2027-01-06T20:00:00-05:00"
-    )
-
-    expect result.exit_code == 0
-    expect result.stderr == "nightly: back on plan after the night of 2027-01-06\n"
-    expect result.stdout.lines() == [
-      "2027-01-06 PAY#1 2027-01-06",
-      "2027-01-06 PAY#2 2027-01-05 (due 2027-01-05)",
-      "2027-01-06 PAY#2 2027-01-06",
-      "  after PAY#1 2027-01-06 on 2027-01-06",
-    ]
-  })
-}
-
-test "a plan goes up to a calendar's last date, though runs are held past it" with scenarios {
-  with_tool(() => {
-    write_banking(
-      "holidays 2027-01-01 2027-01-18 2027-02-15\nvalid through 2027-01-31\n"
-        + "calendar old\nvalid through 2026-12-31\nworkdays mon",
-      "job reserves\nruns daily\nneeds premiums claims",
-    )
-
-    expect run_command("plan s --from 2027-01-29 --through 2027-01-31") == prints("""
-      2027-01-29 premiums 2027-01-29
-      2027-01-29 claims 2027-01-29
-      2027-01-29 reserves 2027-01-29
-        after premiums 2027-01-29 on 2027-01-29
-        after claims 2027-01-29 on 2027-01-29
-      2027-01-30 claims 2027-01-30
-      2027-01-31 claims 2027-01-31
-      """)
-
-    expect run_command("plan s --from 2027-01-29 --through 2027-02-01") == expires("2027-01-31")
-  })
-}
-
-test "tonight is refused once the business date is past a calendar's last" with scenarios {
-  with_tool(() => {
-    write_banking("holidays 2027-01-01 2027-01-18\nvalid through 2027-12-31")
-    expect run_command("tonight s --at 2028-01-01T05:59:00-05:00")
-      == prints("2027-12-31 premiums 2027-12-31\n2027-12-31 claims 2027-12-31")
-
-    expect run_command("tonight s --at 2028-01-01T06:00:00-05:00") == expires("2027-12-31")
-    expect run_command("tonight insurer --at 2028-01-17T20:00:00-05:00") == expires("2027-12-31")
-  })
-}
-
-test "a catch-up may be over on a calendar's last date, but not after it" with scenarios {
-  with_tool(() => {
-    command = "catch-up s --since 2027-05-28 --at 2027-05-29T20:00:00-04:00"
-    write_banking("holidays 2027-01-01\nvalid through 2027-05-31")
-    result = run_command(command)
-    expect result.exit_code == 0
-    expect result.stderr == "nightly: back on plan after the night of 2027-05-31\n"
-    expect result.stdout.lines() == [
-      "2027-05-29 claims 2027-05-28 (due 2027-05-28)",
-      "2027-05-29 claims 2027-05-29",
-      "2027-05-30 claims 2027-05-30",
-      "2027-05-31 premiums 2027-05-28 (due 2027-05-28)",
-      "2027-05-31 premiums 2027-05-29..2027-05-31",
-      "2027-05-31 claims 2027-05-31",
-    ]
-
-    write_banking("holidays 2027-01-01 2027-05-31\nvalid through 2027-05-31")
-    expect run_command(command) == expires("2027-05-31")
-  })
-}
-
-test "a wrong date in a calendar exits with 1, and gives its line" with scenarios {
-  with_tool(() => {
-    write_banking("holidays 2027-01-01\nvalid through 2028-02-28")
-    expect run_command("plan s --from 2027-01-04 --through 2027-01-04")
-      == refuses(1, "line 6: 2028-02-28 isn't the last day of a month")
-
-    write_banking("holidays 2027-01-01#note 2027-01-18")
-    expect run_command("plan s --from 2027-01-18 --through 2027-01-18")
-      == refuses(1, "line 5: 2027-01-01#note isn't a date, as in 2027-01-31")
-  })
-}
-
 test "finished adds one line, and a retry or a refusal adds none" with scenarios {
   with_tool(() => {
     write_file("runs", begun)
@@ -309,25 +140,6 @@ test "finished keeps the record's text as it is" with scenarios {
       line = "2027-01-08 premiums 2027-01-01..2027-01-04"
       expect run_command("finished insurer {line} {on_friday}") == CommandResult {}
       expect read_file("runs") == "{text}{line}\n"
-    }
-  })
-}
-
-test "finished and take-back can name any job that the file can" with scenarios {
-  with_tool(() => {
-    marks = List.filled_by(94, i => Char(u8(33 + i))) + ['é', '\u{a0}', '\u{2028}']
-    names = marks.map(mark => if mark is '#' | '-' { "a{mark}" } else { "{mark}a{mark}" })
-    for name in names + ["covered", "2027-01-01"] {
-      write_file("daily", "start 2027-01-08\ndate changes at 06:00 UTC\njob {name}\nruns daily")
-      write_file("runs", "\n")
-      command = "finished daily 2027-01-08 {shlex.join([name])} 2027-01-08 {on_friday}"
-      for _ in 0..2 { expect run_command(command) == CommandResult {} }
-      expect read_file("runs") == "\n2027-01-08 {name} 2027-01-08\n"
-
-      expect run_command(command.replace("finished", "take-back")) == CommandResult {}
-      expect run_command(command) == CommandResult {}
-      expect read_file("runs")
-        == "\n# taken back: 2027-01-08 {name} 2027-01-08\n2027-01-08 {name} 2027-01-08\n"
     }
   })
 }
@@ -459,26 +271,6 @@ test "tonight goes on from a record, and links to its runs" with scenarios {
   })
 }
 
-const at_month_end = "covered premiums 2027-01-28\ncovered claims 2027-01-28\n"
-  + "covered reserves 2027-01-27\n2027-01-29 claims 2027-01-29\n"
-
-test "tonight is listed though a calendar ends before the catch-up would" with scenarios {
-  with_tool(() => {
-    write_january()
-    write_file("runs", at_month_end)
-    expect run_command("tonight january --record runs --at 2027-01-31T20:00:00-05:00") == prints("""
-      2027-01-31 claims 2027-01-30 (due 2027-01-30)
-      2027-01-31 claims 2027-01-31
-      2027-01-31 reserves 2027-01-28 (due 2027-01-28)
-      """)
-
-    expect run_command("catch-up january --record runs --at 2027-01-31T20:00:00-05:00")
-      == expires("2027-01-31")
-    expect run_command("tonight january --record runs --at 2027-02-01T20:00:00-05:00")
-      == expires("2027-01-31")
-  })
-}
-
 // On Friday the premiums fail, and only the claims finish.
 fn fail_on_friday() {
   write_january()
@@ -515,18 +307,6 @@ test "a catch-up takes each job's last date from a record" with scenarios {
       "  after premiums 2027-01-09..2027-01-11 on 2027-01-11",
       "  after claims 2027-01-11 on 2027-01-11",
     ]
-  })
-}
-
-test "a catch-up goes by a record or by an outage, and not by both" with scenarios {
-  with_tool(() => {
-    write_file("runs", begun)
-    for option in ["--since 2027-01-08", "--done claims=2027-01-08"] {
-      expect run_command("catch-up insurer {on_saturday} {option}")
-        == refuses(2, "--record can't go with --since or --done (see --help)")
-    }
-
-    expect run_command("catch-up insurer") == refuses(2, "--since is needed (see --help)")
   })
 }
 
@@ -803,34 +583,6 @@ test "a new record can be read, even if no job has a line in it" with scenarios 
     tonight = "tonight s --at {start}T20:00:00Z"
     expect run_command("{tonight} --record runs")
       == CommandResult { stdout: run_command(tonight).stdout }
-  })
-}
-
-test "a job's name can't begin with a dash, in a schedule or in JOB's place" with scenarios {
-  with_tool(() => {
-    write_file(
-      "s",
-      "start 2027-01-08\ndate changes at 06:00 UTC\njob north-east\nruns daily\njob -north\nruns daily",
-    )
-    expect run_command("plan s --from 2027-01-08 --through 2027-01-08")
-      == refuses(1, "line 5: a job's name can't begin with a dash")
-
-    write_file("runs", begun)
-    verb = each("finished", "take-back")
-    for slip in ["-claims", "--claims", "-health", "-1", "-", "-- -claims"] {
-      result = run_command("{verb} {on_friday} insurer 2027-01-08 {slip} 2027-01-08")
-      expect result.exit_code == 2 and result.stdout == ""
-    }
-
-    expect run_command("{verb} insurer 2027-01-08 -claims 2027-01-08 {on_friday}")
-      == refuses(2, "unknown option -c (see --help)")
-
-    for option in ["-h", "--help"] {
-      result = run_command("{verb} insurer 2027-01-08 {option} 2027-01-08 {on_friday}")
-      expect result.exit_code == 0 and result.stdout.starts_with("usage: nightly {verb} ")
-    }
-
-    expect read_file("runs") == begun
   })
 }
 

@@ -1,0 +1,40 @@
+// A schedule or a command line that's refused.
+import server/scenarios { run_command, write_file }
+import ../main { begun, on_saturday, refuses, with_tool, write_banking }
+
+test "a bad schedule exits with 1, and a bad command line or file with 2" with scenarios {
+  with_tool(() => {
+    write_file("bad", "start soon")
+    expect run_command("tonight bad") == refuses(1, "line 1: soon isn't a date, as in 2027-01-31")
+    expect run_command("tonight insurer --at 0000-01-01T00:00:00Z")
+      == refuses(1, "the business date is outside the years 0 to 9999")
+
+    expect run_command("tonight x") == refuses(2, "\"x\": no such file or folder")
+    backward = run_command("plan insurer --from 2027-01-02 --through 2027-01-01")
+    expect backward.exit_code == 2 and backward.stderr.contains("--from is after --through")
+  })
+}
+
+test "a wrong date in a calendar exits with 1, and gives its line" with scenarios {
+  with_tool(() => {
+    write_banking("holidays 2027-01-01\nvalid through 2028-02-28")
+    expect run_command("plan s --from 2027-01-04 --through 2027-01-04")
+      == refuses(1, "line 6: 2028-02-28 isn't the last day of a month")
+
+    write_banking("holidays 2027-01-01#note 2027-01-18")
+    expect run_command("plan s --from 2027-01-18 --through 2027-01-18")
+      == refuses(1, "line 5: 2027-01-01#note isn't a date, as in 2027-01-31")
+  })
+}
+
+test "a catch-up goes by a record or by an outage, and not by both" with scenarios {
+  with_tool(() => {
+    write_file("runs", begun)
+    for option in ["--since 2027-01-08", "--done claims=2027-01-08"] {
+      expect run_command("catch-up insurer {on_saturday} {option}")
+        == refuses(2, "--record can't go with --since or --done (see --help)")
+    }
+
+    expect run_command("catch-up insurer") == refuses(2, "--since is needed (see --help)")
+  })
+}
