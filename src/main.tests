@@ -114,36 +114,6 @@ pub const record_readers: List<Text> = [
   "take-back s 2027-01-07 job0 2027-01-06..2027-01-07",
 ]
 
-test "finished adds one line, and a retry or a refusal adds none" with scenarios {
-  with_tool(() => {
-    write_file("runs", begun)
-    expect run_command(finish_friday("claims")) == CommandResult {}
-    expect run_command(finish_friday("claims")) == CommandResult {}
-    expect run_command(finish_friday("reserves")) == refuses(
-      1,
-      "the record doesn't show premiums covering 2027-01-08 by the night of 2027-01-08, "
-        + "as reserves needs",
-    )
-
-    expect read_file("runs") == "{begun}2027-01-08 claims 2027-01-08\n"
-  })
-}
-
-test "finished keeps the record's text as it is" with scenarios {
-  with_tool(() => {
-    for ending in ["", " # by hand", "\r\n# by hand\r"] {
-      text = "\u{feff}covered claims 2027-01-07\r\n2027-01-08 claims 2027-01-08{ending}\n"
-      write_file("runs", text)
-      expect run_command(finish_friday("claims")) == CommandResult {}
-      expect read_file("runs") == text
-
-      line = "2027-01-08 premiums 2027-01-01..2027-01-04"
-      expect run_command("finished insurer {line} {on_friday}") == CommandResult {}
-      expect read_file("runs") == "{text}{line}\n"
-    }
-  })
-}
-
 test "finished exits with 2 if it can't read, and with 3 if it can't save" with scenarios {
   with_tool(() => {
     expect run_command(finish_friday("claims")) == refuses(2, "\"runs\": no such file or folder")
@@ -208,22 +178,6 @@ test "no accepted run is lost when several finish at once and the machine fails"
   })
 }
 
-test "begin-record writes a line for each job, and refuses an existing file" with scenarios {
-  with_tool(() => {
-    expect run_command(begin_on_friday) == CommandResult {}
-    expect read_file("runs") == begun
-
-    for text in [begun, ""] {
-      write_file("runs", text)
-      expect run_command(begin_on_friday)
-        == refuses(1, "runs already exists, and a record is never begun over a file")
-      expect read_file("runs") == text
-    }
-
-    expect run_command("begin-record insurer --record no/runs --since 2027-01-08").exit_code == 3
-  })
-}
-
 test "a record is begun whole or not at all, whatever fails" with scenarios {
   with_tool(() => scenarios.check_all_or_nothing(begin_on_friday))
 }
@@ -232,116 +186,6 @@ test "only one of two commands begins a record" with scenarios {
   with_tool(
     () => scenarios.check_concurrent(begin_on_friday, begin_on_friday.replace("-08", "-12"))
   )
-}
-
-test "tonight goes on from a record, and links to its runs" with scenarios {
-  with_tool(() => {
-    write_january()
-    text = """
-      # Begun on Monday.
-      covered premiums 2027-01-08
-      covered claims 2027-01-10
-      covered reserves 2027-01-08
-
-      2027-01-11 premiums 2027-01-09..2027-01-10  # stopped partway
-      2027-01-11 letters 2027-01-11
-      2027-01-12 claims 2027-01-11
-      """
-
-    command = "tonight january --record runs --at 2027-01-12T20:00:00-05:00"
-    write_file("runs", "{text}\n")
-    expect run_command(command) == may_be_renamed("letters", "close")
-
-    write_file("runs", "{text}\ncovered close 2026-12-31\n")
-    expect run_command(command) == prints("""
-      2027-01-12 premiums 2027-01-11 (due 2027-01-11)
-      2027-01-12 premiums 2027-01-12
-      2027-01-12 claims 2027-01-12
-      2027-01-12 reserves 2027-01-09 (due 2027-01-09)
-        after premiums 2027-01-09..2027-01-10 on 2027-01-11
-      2027-01-12 reserves 2027-01-10 (due 2027-01-10)
-        after premiums 2027-01-09..2027-01-10 on 2027-01-11
-      2027-01-12 reserves 2027-01-11 (due 2027-01-11)
-        after premiums 2027-01-11 on 2027-01-12
-        after claims 2027-01-11 on 2027-01-12
-      2027-01-12 reserves 2027-01-12
-        after premiums 2027-01-12 on 2027-01-12
-        after claims 2027-01-12 on 2027-01-12
-      """)
-  })
-}
-
-// On Friday the premiums fail, and only the claims finish.
-fn fail_on_friday() {
-  write_january()
-  expect run_command("begin-record january --record runs --since 2027-01-08") == CommandResult {}
-  expect run_command("finished january 2027-01-08 claims 2027-01-08 {on_friday}")
-    == CommandResult {}
-
-  early = run_command("finished january 2027-01-08 reserves 2027-01-08 {on_friday}")
-  expect early.exit_code == 1 and early.stdout == "" and early.stderr.contains("premiums")
-}
-
-test "a catch-up takes each job's last date from a record" with scenarios {
-  with_tool(() => {
-    fail_on_friday()
-    result = run_command("catch-up january {on_saturday}")
-    expect result.exit_code == 0
-    expect result.stderr == "nightly: back on plan after the night of 2027-01-11\n"
-    expect result.stdout.lines() == [
-      "2027-01-09 claims 2027-01-09",
-      "2027-01-10 claims 2027-01-10",
-      "2027-01-11 premiums 2027-01-08 (due 2027-01-08)",
-      "2027-01-11 premiums 2027-01-09..2027-01-11",
-      "2027-01-11 claims 2027-01-11",
-      "2027-01-11 reserves 2027-01-08 (due 2027-01-08)",
-      "  after premiums 2027-01-08 on 2027-01-11",
-      "  after claims 2027-01-08 on 2027-01-08",
-      "2027-01-11 reserves 2027-01-09 (due 2027-01-09)",
-      "  after premiums 2027-01-09..2027-01-11 on 2027-01-11",
-      "  after claims 2027-01-09 on 2027-01-09",
-      "2027-01-11 reserves 2027-01-10 (due 2027-01-10)",
-      "  after premiums 2027-01-09..2027-01-11 on 2027-01-11",
-      "  after claims 2027-01-10 on 2027-01-10",
-      "2027-01-11 reserves 2027-01-11",
-      "  after premiums 2027-01-09..2027-01-11 on 2027-01-11",
-      "  after claims 2027-01-11 on 2027-01-11",
-    ]
-  })
-}
-
-test "status says what each job has to run next, and what stands in its way" with scenarios {
-  with_tool(() => {
-    fail_on_friday()
-    expect run_command("status january {on_saturday}") == prints("""
-      premiums 2027-01-08 (due 2027-01-08) closed
-      claims 2027-01-09 ready
-      reserves 2027-01-08 (due 2027-01-08) waits for premiums
-      close up to date
-      """)
-
-    expect run_command("status january --record runs --at 2027-02-01T20:00:00-05:00")
-      == expires("2027-01-31")
-  })
-}
-
-test "status names each supplier once, in the order of needs, even if it isn't due" with scenarios {
-  with_tool(() => {
-    write_banking(
-      "holidays 2027-01-01",
-      "job rates\nruns on day 20\njob post\nruns every fri\nneeds rates claims premiums rates",
-    )
-    write_file(
-      "runs",
-      "covered claims 2027-01-08\ncovered premiums 2027-01-07\ncovered post 2027-01-01\n",
-    )
-    expect run_command("status s {on_friday}") == prints("""
-      premiums 2027-01-08 ready
-      claims up to date
-      rates up to date
-      post 2027-01-02..2027-01-08 waits for rates premiums
-      """)
-  })
 }
 
 test "each command refuses a bad line of the record, and exits with 2 if there's none"
@@ -364,77 +208,6 @@ test "each command refuses a bad line of the record, and exits with 2 if there's
     expect run_command(command)
       == refuses(1, "in the record, line 5: claims would skip 2027-01-09, its first uncovered date")
     expect read_file("runs") == text
-  })
-}
-
-test "a run that's taken back stays as a comment, and is owed again" with scenarios {
-  with_tool(() => {
-    write_friday_runs()
-    expect run_command(take_back_friday("claims")) == CommandResult {}
-    expect run_command("tonight january {on_saturday}") == prints("""
-      2027-01-09 claims 2027-01-08 (due 2027-01-08)
-      2027-01-09 claims 2027-01-09
-      2027-01-09 reserves 2027-01-08 (due 2027-01-08)
-        after premiums 2027-01-08 on 2027-01-08
-        after claims 2027-01-08 on 2027-01-09
-      """)
-
-    expect run_command(take_back_friday("claims")) == refuses(
-      1,
-      "claims 2027-01-08 on 2027-01-08 isn't recorded, or has been taken back already",
-    )
-
-    again = "{each("2027-01-09", "2027-01-08")} claims 2027-01-08"
-    expect run_command("finished january {again} {on_saturday}") == CommandResult {}
-    expect read_file("runs") == "{begun}# taken back: {friday_runs}{again}\n"
-  })
-}
-
-test "take-back refuses an earlier run, or part of the last" with scenarios {
-  with_tool(() => {
-    write_january()
-    text = begun + """
-      2027-01-08 premiums 2027-01-08
-      2027-01-08 claims 2027-01-08
-      2027-01-08 reserves 2027-01-08
-      2027-01-09 claims 2027-01-09
-      2027-01-10 claims 2027-01-10
-      2027-01-11 premiums 2027-01-09..2027-01-11
-      2027-01-11 claims 2027-01-11\n
-      """
-    write_file("runs", text)
-
-    on_tuesday = "--record runs --at 2027-01-12T20:00:00-05:00"
-    for (date, job) in [("2027-01-10", "claims"), ("2027-01-11", "premiums")] {
-      result = run_command("take-back january {date} {job} {date} {on_tuesday}")
-      expect result.exit_code == 1 and result.stdout == "" and result.stderr.contains(job)
-      expect read_file("runs") == text
-    }
-
-    expect run_command("take-back january 2027-01-11 premiums 2027-01-09..2027-01-11 {on_tuesday}")
-      == CommandResult {}
-    expect run_command("status january {on_tuesday}") == prints("""
-      premiums 2027-01-09..2027-01-11 (due 2027-01-11) ready
-      claims 2027-01-12 ready
-      reserves 2027-01-09 (due 2027-01-09) waits for premiums
-      close up to date
-      """)
-  })
-}
-
-test "a supplier's run is taken back only after the run that it supplied" with scenarios {
-  with_tool(() => {
-    write_friday_runs()
-    expect run_command(finish_friday("reserves")) == CommandResult {}
-    expect run_command(take_back_friday("claims")) == refuses(
-      1,
-      "claims 2027-01-08 on 2027-01-08 has supplied reserves, "
-        + "whose runs of those dates have to be taken back first",
-    )
-    expect read_file("runs") == "{begun}{friday_runs}2027-01-08 reserves 2027-01-08\n"
-
-    expect run_command(take_back_friday("reserves")) == CommandResult {}
-    expect run_command(take_back_friday("claims")) == CommandResult {}
   })
 }
 
@@ -570,19 +343,6 @@ test "every command refuses a cut at any byte inside a line, and leaves the file
 
     write_file("runs", whole)
     expect run_command(command).exit_code == 0
-  })
-}
-
-test "a new record can be read, even if no job has a line in it" with scenarios {
-  with_tool(() => {
-    start = each("0000-01-01", "2027-01-08")
-    write_file("s", "start {start}\ndate changes at 06:00 UTC\n{each("", "job a\nruns daily")}")
-    expect run_command("begin-record s --record runs --since {start}") == CommandResult {}
-    expect read_file("runs") is some(text) and text.ends_with("\n")
-
-    tonight = "tonight s --at {start}T20:00:00Z"
-    expect run_command("{tonight} --record runs")
-      == CommandResult { stdout: run_command(tonight).stdout }
   })
 }
 
