@@ -1,0 +1,78 @@
+// A file that can't be read exits with 2, and a record that can't be saved with 3.
+import io
+import system
+import server/scenarios { main_host, read_file, run_command, write_file }
+import ../main {
+  begun, daily_files, finish_friday, friday_runs, on_friday, on_saturday, record_readers, refuses,
+  take_back_friday, with_tool, write_friday_runs, write_january,
+}
+
+test "every command answers a failed read of either file as status does" with scenarios {
+  with_tool(() => {
+    (schedule, record) = daily_files([:ran])
+    write_file("s", schedule)
+    write_file("runs", record)
+
+    (call, path) = each((1, "s"), (2, "runs"))
+    reason: system.FsError = each(:other, :denied, :missing, :too_many)
+    command = "{each(record_readers)} {on_friday}"
+    fault = "error(Fs.read, {call}, failed({reason.name}))"
+    expect simulate(replay: fault, () => run_command(command))
+      == refuses(2, "{io.Error { path, reason }}")
+    expect read_file("runs") == record
+  })
+}
+
+test "finished and take-back exit with 2 if the disk fails as they read" with scenarios {
+  with_tool(() => {
+    write_friday_runs()
+    command = each(finish_friday("reserves"), take_back_friday("claims"))
+
+    // The first read is the schedule's. The third comes once it's the command's turn.
+    faults = each(
+      "error(Fs.read, 2, failed(other))",
+      "error(Fs.read, 3, failed(other)), error(Fs.read, 4, failed(other))",
+    )
+
+    expect simulate(replay: faults, () => run_command(command))
+      == refuses(2, "\"runs\": the system reported an error")
+  })
+}
+
+test "finished exits with 2 if it can't read, and with 3 if it can't save" with scenarios {
+  with_tool(() => {
+    expect run_command(finish_friday("claims")) == refuses(2, "\"runs\": no such file or folder")
+    expect read_file("runs") is none
+
+    write_file("runs", [0xff])
+    expect run_command(finish_friday("claims")).exit_code == 2
+
+    write_file("runs", begun)
+    for run in ["soon claims 2027-01-08", "2027-01-08 claims 2027-01-08..2027-01-07"] {
+      expect run_command("finished insurer {run} {on_friday}").exit_code == 2
+    }
+
+    main_host().edit_disk((edit disk) => disk.free_bytes = 0)
+    full = run_command(finish_friday("claims"))
+    expect full.exit_code == 3 and full.stderr.contains("can't save the record")
+    expect read_file("runs") == begun
+  })
+}
+
+test "take-back exits with 2 if it can't read, and with 3 if it can't save" with scenarios {
+  with_tool(() => {
+    write_january()
+    write_file("runs", [0xff])
+    expect run_command(take_back_friday("claims")).exit_code == 2
+
+    write_friday_runs()
+    for run in ["soon claims 2027-01-08", "2027-01-08 claims 2027-01-08..", "2027-01-08 claims"] {
+      expect run_command("take-back january {run} {on_saturday}").exit_code == 2
+    }
+
+    main_host().edit_disk((edit disk) => disk.free_bytes = 0)
+    full = run_command(take_back_friday("claims"))
+    expect full.exit_code == 3 and full.stderr.contains("can't save the record")
+    expect read_file("runs") == "{begun}{friday_runs}"
+  })
+}
