@@ -60,12 +60,13 @@ pub fn write_banking(lines: Str, more: Str = "") {
 pub const on_friday = "--record runs --at 2027-01-08T20:00:00-05:00"
 pub const on_saturday = "--record runs --at 2027-01-09T20:00:00-05:00"
 
-pub fn finish_friday(job: Str) -> Text {
-  "finished insurer 2027-01-08 {job} 2027-01-08 {on_friday}"
+// The commands for a job's run of January 8. `when` is `on_friday` or `on_saturday`.
+pub fn finish_friday(job: Str, when: Str) -> Text {
+  "finished insurer 2027-01-08 {job} 2027-01-08 {when}"
 }
 
-pub fn take_back_friday(job: Str) -> Text {
-  "take-back january 2027-01-08 {job} 2027-01-08 {on_saturday}"
+pub fn take_back_friday(job: Str, when: Str) -> Text {
+  "take-back insurer 2027-01-08 {job} 2027-01-08 {when}"
 }
 
 pub const begin_on_friday = "begin-record insurer --record runs --since 2027-01-08"
@@ -77,10 +78,7 @@ pub const begun = "covered premiums 2027-01-07\ncovered claims 2027-01-07\n"
 pub const friday_runs =
   "2027-01-08 claims 2027-01-08  # from the first feed\n2027-01-08 premiums 2027-01-08\n"
 
-pub fn write_friday_runs() {
-  write_january()
-  write_file("runs", "{begun}{friday_runs}")
-}
+pub fn write_friday_runs() { write_file("runs", "{begun}{friday_runs}") }
 
 // What a record may have of a daily job named JOB that starts on January 6.
 pub table Past    | lines: Str {

@@ -16,10 +16,10 @@ test "two runs that finish at once take turns" with scenarios {
   with_tool(() => {
     write_file("runs", "{begun}2027-01-08 claims 2027-01-08\n")
     scenarios.check_concurrent(
-      finish_friday("premiums"),
+      finish_friday("premiums", on_friday),
       each(
-        finish_friday("premiums"),
-        finish_friday("reserves"),
+        finish_friday("premiums", on_friday),
+        finish_friday("reserves", on_friday),
         "finished insurer 2027-01-08 close 2027-01-01 {on_friday}",
       ),
     )
@@ -31,14 +31,14 @@ test "take-back takes turns with other changes" with scenarios {
   with_tool(() => {
     write_friday_runs()
     scenarios.check_concurrent(
-      take_back_friday("claims"),
+      take_back_friday("claims", on_saturday),
       each(
-        take_back_friday("claims"),
-        take_back_friday("premiums"),
-        finish_friday("claims"),
-        finish_friday("reserves"),
-        "finished january 2027-01-09 claims 2027-01-09 {on_saturday}",
-        "finished january 2027-01-08 close 2027-01-01 {on_saturday}",
+        take_back_friday("claims", on_saturday),
+        take_back_friday("premiums", on_saturday),
+        finish_friday("claims", on_friday),
+        finish_friday("reserves", on_friday),
+        "finished insurer 2027-01-09 claims 2027-01-09 {on_saturday}",
+        "finished insurer 2027-01-08 close 2027-01-01 {on_saturday}",
       ),
     )
   })
@@ -60,7 +60,7 @@ test "a run is recorded whole or not at all, whatever fails" with scenarios {
 test "a run is taken back whole or not at all, whatever fails" with scenarios {
   with_tool(() => {
     write_friday_runs()
-    scenarios.check_all_or_nothing(take_back_friday("claims"))
+    scenarios.check_all_or_nothing(take_back_friday("claims", on_saturday))
   })
 }
 
@@ -89,7 +89,10 @@ test "take-back loses no run that finishes at once, even if the machine fails" w
   with_tool(() => {
     write_friday_runs()
     close = "2027-01-08 close 2027-01-01..2027-01-07"
-    commands: List<Text> = [take_back_friday("claims"), "finished january {close} {on_saturday}"]
+    commands: List<Text> = [
+      take_back_friday("claims", on_saturday),
+      "finished insurer {close} {on_saturday}",
+    ]
     results = simulate(() => tasks.map(commands, command => run_command(command)))
     scenarios.power_loss()
 
@@ -106,12 +109,12 @@ test "a repeat of take-back isn't refused while the disk can't be synced" with s
     write_friday_runs()
     scenarios.set_disk_fault(:error_after(1))
     for _ in 0..2 {
-      expect run_command(take_back_friday("claims")).exit_code == 3
+      expect run_command(take_back_friday("claims", on_saturday)).exit_code == 3
       expect read_file("runs") == "{begun}# taken back: {friday_runs}"
     }
 
     scenarios.set_disk_fault(:ok)
-    expect run_command(take_back_friday("claims")).exit_code == 1
+    expect run_command(take_back_friday("claims", on_saturday)).exit_code == 1
     scenarios.power_loss()
     expect read_file("runs") == "{begun}# taken back: {friday_runs}"
   })
@@ -123,8 +126,8 @@ test "once take-back has succeeded or been refused, no crash brings the run back
 
     // The repeat gets another refusal if its job has been removed meanwhile.
     write_file("edited", "start 2027-01-01\ndate changes at 06:00 America/New_York")
-    first = take_back_friday("claims")
-    repeat = first.replace("january", each("january", "edited"))
+    first = take_back_friday("claims", on_saturday)
+    repeat = first.replace("insurer", each("insurer", "edited"))
     exit_codes = simulate(() => [first, repeat].map(command => run_command(command).exit_code))
     answered_from = read_file("runs")
     scenarios.power_loss()

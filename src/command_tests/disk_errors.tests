@@ -4,7 +4,7 @@ import system
 import server/scenarios { main_host, read_file, run_command, write_file }
 import ../main {
   begun, daily_files, finish_friday, friday_runs, on_friday, on_saturday, record_readers, refuses,
-  take_back_friday, with_tool, write_friday_runs, write_january,
+  take_back_friday, with_tool, write_friday_runs,
 }
 
 test "every command answers a failed read of either file as status does" with scenarios {
@@ -26,7 +26,7 @@ test "every command answers a failed read of either file as status does" with sc
 test "finished and take-back exit with 2 if the disk fails as they read" with scenarios {
   with_tool(() => {
     write_friday_runs()
-    command = each(finish_friday("reserves"), take_back_friday("claims"))
+    command = each(finish_friday("reserves", on_friday), take_back_friday("claims", on_saturday))
 
     // The first read is the schedule's. The third comes once it's the command's turn.
     faults = each(
@@ -41,11 +41,12 @@ test "finished and take-back exit with 2 if the disk fails as they read" with sc
 
 test "finished exits with 2 if it can't read, and with 3 if it can't save" with scenarios {
   with_tool(() => {
-    expect run_command(finish_friday("claims")) == refuses(2, "\"runs\": no such file or folder")
+    expect run_command(finish_friday("claims", on_friday))
+      == refuses(2, "\"runs\": no such file or folder")
     expect read_file("runs") is none
 
     write_file("runs", [0xff])
-    expect run_command(finish_friday("claims")).exit_code == 2
+    expect run_command(finish_friday("claims", on_friday)).exit_code == 2
 
     write_file("runs", begun)
     for run in ["soon claims 2027-01-08", "2027-01-08 claims 2027-01-08..2027-01-07"] {
@@ -53,7 +54,7 @@ test "finished exits with 2 if it can't read, and with 3 if it can't save" with 
     }
 
     main_host().edit_disk((edit disk) => disk.free_bytes = 0)
-    full = run_command(finish_friday("claims"))
+    full = run_command(finish_friday("claims", on_friday))
     expect full.exit_code == 3 and full.stderr.contains("can't save the record")
     expect read_file("runs") == begun
   })
@@ -61,17 +62,16 @@ test "finished exits with 2 if it can't read, and with 3 if it can't save" with 
 
 test "take-back exits with 2 if it can't read, and with 3 if it can't save" with scenarios {
   with_tool(() => {
-    write_january()
     write_file("runs", [0xff])
-    expect run_command(take_back_friday("claims")).exit_code == 2
+    expect run_command(take_back_friday("claims", on_saturday)).exit_code == 2
 
     write_friday_runs()
     for run in ["soon claims 2027-01-08", "2027-01-08 claims 2027-01-08..", "2027-01-08 claims"] {
-      expect run_command("take-back january {run} {on_saturday}").exit_code == 2
+      expect run_command("take-back insurer {run} {on_saturday}").exit_code == 2
     }
 
     main_host().edit_disk((edit disk) => disk.free_bytes = 0)
-    full = run_command(take_back_friday("claims"))
+    full = run_command(take_back_friday("claims", on_saturday))
     expect full.exit_code == 3 and full.stderr.contains("can't save the record")
     expect read_file("runs") == "{begun}{friday_runs}"
   })

@@ -5,9 +5,9 @@ import ../main { begun, finish_friday, on_friday, refuses, with_tool }
 test "finished adds one line, and a retry or a refusal adds none" with scenarios {
   with_tool(() => {
     write_file("runs", begun)
-    expect run_command(finish_friday("claims")) == CommandResult {}
-    expect run_command(finish_friday("claims")) == CommandResult {}
-    expect run_command(finish_friday("reserves")) == refuses(
+    expect run_command(finish_friday("claims", on_friday)) == CommandResult {}
+    expect run_command(finish_friday("claims", on_friday)) == CommandResult {}
+    expect run_command(finish_friday("reserves", on_friday)) == refuses(
       1,
       "the record doesn't show premiums covering 2027-01-08 by the night of 2027-01-08, "
         + "as reserves needs",
@@ -22,7 +22,7 @@ test "finished keeps the record's text as it is" with scenarios {
     for ending in ["", " # by hand", "\r\n# by hand\r"] {
       text = "\u{feff}covered claims 2027-01-07\r\n2027-01-08 claims 2027-01-08{ending}\n"
       write_file("runs", text)
-      expect run_command(finish_friday("claims")) == CommandResult {}
+      expect run_command(finish_friday("claims", on_friday)) == CommandResult {}
       expect read_file("runs") == text
 
       line = "2027-01-08 premiums 2027-01-01..2027-01-04"

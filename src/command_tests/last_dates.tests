@@ -1,5 +1,5 @@
 // No answer goes past the last date of a calendar that a job follows.
-import server/scenarios { run_command, write_file }
+import server/scenarios { CommandResult, read_file, run_command, write_file }
 import ../main { expires, prints, with_tool, write_banking, write_january }
 
 test "a plan goes up to a calendar's last date, though runs are held past it" with scenarios {
@@ -73,5 +73,20 @@ test "tonight is listed though a calendar ends before the catch-up would" with s
       == expires("2027-01-31")
     expect run_command("tonight january --record runs --at 2027-02-01T20:00:00-05:00")
       == expires("2027-01-31")
+  })
+}
+
+test "a calendar's last date stops neither finished nor take-back" with scenarios {
+  with_tool(() => {
+    write_january()
+    write_file("runs", at_month_end)
+    night = each("2027-01-29", "2027-02-01")
+    run = "{night} premiums 2027-01-29"
+    for verb in ["finished", "take-back"] {
+      expect run_command("{verb} january {run} --record runs --at {night}T20:00:00-05:00")
+        == CommandResult {}
+    }
+
+    expect read_file("runs") == "{at_month_end}# taken back: {run}\n"
   })
 }
