@@ -103,11 +103,14 @@ pub fn daily_files(pasts: Pasts) -> (Text, Text) {
   (schedule, record)
 }
 
-// Each command that reads a record, for the schedule of `daily_files`.
-pub const record_readers: List<Text> = [
-  "tonight s",
-  "catch-up s",
-  "status s",
-  "finished s 2027-01-08 job0 2027-01-08",
-  "take-back s 2027-01-07 job0 2027-01-06..2027-01-07",
-]
+pub const listing_verbs: List<Text> = ["tonight", "catch-up", "status"]
+
+// Each command that reads a record, without its options. The defaults suit `daily_files([:ran])`.
+pub fn record_readers(
+  schedule: Str,
+  to_finish: Str = "2027-01-08 job0 2027-01-08",
+  to_take_back: Str = "2027-01-07 job0 2027-01-06..2027-01-07",
+) -> List<Text> {
+  listing_verbs.map(verb => "{verb} {schedule}")
+    + ["finished {schedule} {to_finish}", "take-back {schedule} {to_take_back}"]
+}

@@ -1,6 +1,6 @@
 // A schedule or a command line that's refused.
 import server/scenarios { run_command, write_file }
-import ../main { begun, on_saturday, refuses, with_tool, write_banking }
+import ../main { begun, on_saturday, refuses, with_tool, write_banking, write_friday_runs }
 
 test "a bad schedule exits with 1, and a bad command line or file with 2" with scenarios {
   with_tool(() => {
@@ -36,5 +36,19 @@ test "a catch-up goes by a record or by an outage, and not by both" with scenari
     }
 
     expect run_command("catch-up insurer") == refuses(2, "--since is needed (see --help)")
+  })
+}
+
+test "finished and take-back exit with 2 for a night or dates that can't be read" with scenarios {
+  with_tool(() => {
+    write_friday_runs()
+    run = each(
+      "soon claims 2027-01-08",
+      "2027-01-08 claims 2027-01-08..2027-01-07",
+      "2027-01-08 claims 2027-01-08..",
+      "2027-01-08 claims",
+    )
+
+    expect run_command("{each("finished", "take-back")} insurer {run} {on_saturday}").exit_code == 2
   })
 }

@@ -13,8 +13,6 @@ test "begin-record writes a line for each job, and refuses an existing file" wit
         == refuses(1, "runs already exists, and a record is never begun over a file")
       expect read_file("runs") == text
     }
-
-    expect run_command("begin-record insurer --record no/runs --since 2027-01-08").exit_code == 3
   })
 }
 

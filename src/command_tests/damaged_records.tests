@@ -6,19 +6,13 @@ fn cut_short() -> CommandResult {
   refuses(1, "the record may be cut short, and has to be checked and ended with a line break")
 }
 
-test "each command refuses a bad line of the record, and exits with 2 if there's none"
-    with scenarios {
+test "each command refuses a bad line of the record" with scenarios {
   with_tool(() => {
     write_january()
     verb = each(
-      "status january",
-      "tonight january",
-      "catch-up january",
-      "finished january 2027-01-08 premiums 2027-01-08",
-      "take-back january 2027-01-10 claims 2027-01-10",
+      record_readers("january", "2027-01-08 premiums 2027-01-08", "2027-01-10 claims 2027-01-10")
     )
     command = "{verb} --record runs --at 2027-01-10T20:00:00-05:00"
-    expect run_command(command) == refuses(2, "\"runs\": no such file or folder")
 
     text = "covered premiums 2027-01-07\ncovered claims 2027-01-07\ncovered reserves 2027-01-07\n"
       + "2027-01-08 claims 2027-01-08\n2027-01-10 claims 2027-01-10\n"
@@ -45,7 +39,7 @@ test "every command refuses a cut at any byte inside a line, and leaves the file
     (schedule, record) = daily_files([:ran, :covered, :taken_back])
     write_file("s", schedule)
     whole = "\u{feff}{record}# café 😀\r\n"
-    command = "{each(record_readers)} {on_friday}"
+    command = "{each(record_readers("s"))} {on_friday}"
     for size in 0..whole.size {
       cut = whole.bytes[..size]
       if cut.last() == '\n' { continue }

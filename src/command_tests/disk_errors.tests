@@ -7,6 +7,18 @@ import ../main {
   take_back_friday, with_tool, write_friday_runs,
 }
 
+test "every command exits with 2 if the record is missing, or isn't UTF-8" with scenarios {
+  with_tool(() => {
+    run = "2027-01-08 claims 2027-01-08"
+    command = "{each(record_readers("insurer", run, run))} {each(on_friday, on_saturday)}"
+    expect run_command(command) == refuses(2, "\"runs\": no such file or folder")
+    expect read_file("runs") is none
+
+    write_file("runs", [0xff])
+    expect run_command(command).exit_code == 2
+  })
+}
+
 test "every command answers a failed read of either file as status does" with scenarios {
   with_tool(() => {
     (schedule, record) = daily_files([:ran])
@@ -15,7 +27,7 @@ test "every command answers a failed read of either file as status does" with sc
 
     (call, path) = each((1, "s"), (2, "runs"))
     reason: system.FsError = each(:other, :denied, :missing, :too_many)
-    command = "{each(record_readers)} {on_friday}"
+    command = "{each(record_readers("s"))} {on_friday}"
     fault = "error(Fs.read, {call}, failed({reason.name}))"
     expect simulate(replay: fault, () => run_command(command))
       == refuses(2, "{io.Error { path, reason }}")
@@ -39,40 +51,23 @@ test "finished and take-back exit with 2 if the disk fails as they read" with sc
   })
 }
 
-test "finished exits with 2 if it can't read, and with 3 if it can't save" with scenarios {
+test "finished and take-back exit with 3 if they can't save" with scenarios {
   with_tool(() => {
-    expect run_command(finish_friday("claims", on_friday))
-      == refuses(2, "\"runs\": no such file or folder")
-    expect read_file("runs") is none
+    (command, record) = each(
+      (finish_friday("claims", on_friday), "{begun}"),
+      (take_back_friday("claims", on_saturday), "{begun}{friday_runs}"),
+    )
 
-    write_file("runs", [0xff])
-    expect run_command(finish_friday("claims", on_friday)).exit_code == 2
-
-    write_file("runs", begun)
-    for run in ["soon claims 2027-01-08", "2027-01-08 claims 2027-01-08..2027-01-07"] {
-      expect run_command("finished insurer {run} {on_friday}").exit_code == 2
-    }
-
+    write_file("runs", record)
     main_host().edit_disk((edit disk) => disk.free_bytes = 0)
-    full = run_command(finish_friday("claims", on_friday))
+    full = run_command(command)
     expect full.exit_code == 3 and full.stderr.contains("can't save the record")
-    expect read_file("runs") == begun
+    expect read_file("runs") == record
   })
 }
 
-test "take-back exits with 2 if it can't read, and with 3 if it can't save" with scenarios {
+test "begin-record exits with 3 if it can't save" with scenarios {
   with_tool(() => {
-    write_file("runs", [0xff])
-    expect run_command(take_back_friday("claims", on_saturday)).exit_code == 2
-
-    write_friday_runs()
-    for run in ["soon claims 2027-01-08", "2027-01-08 claims 2027-01-08..", "2027-01-08 claims"] {
-      expect run_command("take-back insurer {run} {on_saturday}").exit_code == 2
-    }
-
-    main_host().edit_disk((edit disk) => disk.free_bytes = 0)
-    full = run_command(take_back_friday("claims", on_saturday))
-    expect full.exit_code == 3 and full.stderr.contains("can't save the record")
-    expect read_file("runs") == "{begun}{friday_runs}"
+    expect run_command("begin-record insurer --record no/runs --since 2027-01-08").exit_code == 3
   })
 }

@@ -1,6 +1,8 @@
 // Giving a job a fresh name never gets a recorded date listed again.
 import server/scenarios { CommandResult, run_command, write_file }
-import ../main { Past, Pasts, begun, daily_files, insurer, may_be_renamed, on_friday, with_tool }
+import ../main {
+  Past, Pasts, begun, daily_files, insurer, listing_verbs, may_be_renamed, on_friday, with_tool,
+}
 
 fn Past.has_line(self) -> Bool { self is not :nothing | :taken_back }
 
@@ -8,7 +10,7 @@ test "after a rename nothing is listed, but runs still finish and are taken back
   with_tool(() => {
     write_file("s", insurer.replace("premiums", "collect"))
     write_file("runs", "{begun}2027-01-08 premiums 2027-01-08\n")
-    listing = "{each("tonight", "catch-up", "status")} s {on_friday}"
+    listing = "{each(listing_verbs)} s {on_friday}"
     expect run_command(listing) == may_be_renamed("premiums", "collect")
 
     for verb in ["finished", "take-back"] {
@@ -22,7 +24,7 @@ test "a fresh name never changes which dates are listed" (pasts: Pasts, pick: u8
   set_time_limit(120s)
   with_tool(() => {
     (schedule, record) = daily_files(pasts)
-    command = "{each("tonight", "catch-up", "status")} s {on_friday}"
+    command = "{each(listing_verbs)} s {on_friday}"
     write_file("s", schedule)
     write_file("runs", record)
     before = run_command(command)
