@@ -27,6 +27,18 @@ test "a wrong date in a calendar exits with 1, and gives its line" with scenario
   })
 }
 
+test "needs that go in a circle exit with 1" with scenarios {
+  with_tool(() => {
+    write_file(
+      "s",
+      "start 2027-02-01\ndate changes at 06:00 America/New_York\n"
+        + "job ledger\nruns daily\nneeds reserves\njob reserves\nruns daily\nneeds ledger",
+    )
+    expect run_command("plan s --from 2027-02-01 --through 2027-02-01")
+      == refuses(1, "the needs go in a circle: ledger needs reserves needs ledger")
+  })
+}
+
 test "a catch-up goes by a record or by an outage, and not by both" with scenarios {
   with_tool(() => {
     write_file("runs", begun)

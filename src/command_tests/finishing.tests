@@ -31,3 +31,12 @@ test "finished keeps the record's text as it is" with scenarios {
     }
   })
 }
+
+test "finished refuses a run across a month end that its job respects" with scenarios {
+  with_tool(() => {
+    write_file("runs", begun.replace("2027-01-07", "2027-01-29"))
+    run = "2027-02-01 premiums 2027-01-30..2027-02-01"
+    expect run_command("finished insurer {run} --record runs --at 2027-02-01T20:00:00-05:00")
+      == refuses(1, "premiums respects month ends, but 2027-01-30..2027-02-01 crosses one")
+  })
+}

@@ -39,8 +39,10 @@ test "a catch-up isn't over while a job is ahead of its plan" with scenarios {
 test "a catch-up refuses progress that can't be right" with scenarios {
   with_tool(() => {
     command = "catch-up insurer --since 2027-01-08 --at 2027-01-09T20:00:00-05:00"
-    expect run_command("{command} --done reserves=2027-01-08")
-      == refuses(1, "reserves can't have covered 2027-01-08, since premiums hasn't")
+    for claims in ["", "--done claims=2027-01-08"] {
+      expect run_command("{command} {claims} --done reserves=2027-01-08")
+        == refuses(1, "reserves can't have covered 2027-01-08, since premiums hasn't")
+    }
 
     expect run_command("{command} --done claim=2027-01-08")
       == refuses(1, "there's no job named claim")

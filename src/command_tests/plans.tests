@@ -51,3 +51,41 @@ test "a run that no workday is left for is refused, and not left out" with scena
       == refuses(1, "a has a run to make, but no workday left before the year 10000")
   })
 }
+
+test "in a short month, each monthly job is still due once" with scenarios {
+  with_tool(() => {
+    write_file(
+      "s",
+      """
+        start 2027-02-01
+        date changes at 06:00 America/New_York
+        calendar banking
+          workdays mon tue wed thu fri
+          holidays 2027-02-15
+        job billing
+          follows banking
+          runs on workday 1 from end
+        job statements
+          follows banking
+          runs on day 31
+          covers through previous day
+        """,
+    )
+
+    expect run_command("plan s --from 2027-02-25 --through 2027-03-01") == prints("""
+      2027-02-26 billing 2027-02-01..2027-02-26
+      2027-03-01 statements 2027-02-01..2027-02-27 (due 2027-02-28)
+      """)
+  })
+}
+
+test "tonight doesn't go back when the clocks do" with scenarios {
+  with_tool(() => {
+    write_file(
+      "s",
+      "start 2027-02-01\ndate changes at 01:30 America/New_York\njob claims\nruns daily",
+    )
+    expect run_command("tonight s --at 2027-11-07T01:00:00-05:00")
+      == prints("2027-11-07 claims 2027-11-07")
+  })
+}

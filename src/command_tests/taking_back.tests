@@ -74,3 +74,20 @@ test "a supplier's run is taken back only after the run that it supplied" with s
     expect run_command(take_back_friday("claims", on_saturday)) == CommandResult {}
   })
 }
+
+test "a run that take-back has refused still counts" with scenarios {
+  with_tool(() => {
+    runs = ["premiums", "claims", "reserves"].map(job => "2027-01-08 {job} 2027-01-08\n")
+    write_file("runs", begun + runs.join(""))
+    refused = run_command(take_back_friday("claims", on_saturday))
+    expect refused.exit_code == 1 and refused.stdout == "" and refused.stderr.contains("reserves")
+
+    expect run_command(finish_friday("claims", on_saturday)) == CommandResult {}
+    expect run_command("status insurer {on_saturday}") == prints("""
+      premiums up to date
+      claims 2027-01-09 ready
+      reserves 2027-01-09 waits for premiums claims
+      close up to date
+      """)
+  })
+}
