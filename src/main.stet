@@ -1,4 +1,6 @@
-// The command that drives the library in batch/. Only this file uses files or the clock.
+// The command that drives the library in batch/. Only this module uses files or the clock.
+part saved_record
+
 import cli
 import io
 import system
@@ -99,21 +101,6 @@ NoBusinessDate is Shown {
   fn text(self) -> Text { "the business date is outside the years 0 to 9999" }
 }
 
-// This tells a line of the record from a line of the schedule.
-data BadRecord { cause: record_files.ParseError }
-
-BadRecord is Shown {
-  fn text(self) -> Text { "in the record, {@cause}" }
-}
-
-data RecordExists { path: Text }
-
-RecordExists is Shown {
-  fn text(self) -> Text {
-    "{@path} already exists, and a record is never begun over a file"
-  }
-}
-
 type WriteError = output(io.Error) | record(io.Error)
 
 WriteError is Shown {
@@ -129,29 +116,32 @@ fn carry_out(command: Command) {
   match command {
     :plan(file, period) => {
       nights = Span { first: period.from.day_number(), last: period.through.day_number() }
-      print_plan(Plan(load(file).schedule, nights))
+      print_plan(Plan(load_schedule(file).schedule, nights))
     }
-    :tonight(file, now) => print_plan(plan_tonight(load(file), now))
+    :tonight(file, now) => print_plan(plan_tonight(load_schedule(file), now))
     :catch_up(file, downtime) => {
-      plan = plan_catch_up(load(file), downtime)
+      plan = plan_catch_up(load_schedule(file), downtime)
       print_plan(plan)
-      _ = report(0, "back on plan after the night of {date_of(plan.nights.last)}")
+      print_message("back on plan after the night of {date_of(plan.nights.last)}")
     }
-    :status(file, options) => print_status(load_record(load(file), options.record, options.at))
-    :begin_record(file, options) => begin_record(load(file), options)
+    :status(file, options) =>
+      print_status(load_record_to_list(load_schedule(file), options.record, options.at))
+    :begin_record(file, options) => begin_record(load_schedule(file), options)
     :finished(file, night, job, dates, options) => {
       run = FinishedRun { night: night.day_number(), job: as_typed(job), dates }
-      change_record(load(file), :finish(run), options)
+      finish_run(load_schedule(file), run, options)
     }
     :take_back(file, night, job, dates, options) => {
       run = FinishedRun { night: night.day_number(), job: as_typed(job), dates }
-      change_record(load(file), :take_back(run), options)
+      take_back_run(load_schedule(file), run, options)
     }
   }
 }
 
 fn plan_tonight(loaded: ScheduleFile, now: Now) -> Plan {
-  if now.record is some(file) { return backlog.tonight(load_record(loaded, file, now.at)) }
+  if now.record is some(file) {
+    return backlog.tonight(load_record_to_list(loaded, file, now.at))
+  }
 
   tonight = business_date(loaded.clock, now.at)
   Plan(loaded.schedule, Span { first: tonight, last: tonight })
@@ -159,7 +149,7 @@ fn plan_tonight(loaded: ScheduleFile, now: Now) -> Plan {
 
 fn plan_catch_up(loaded: ScheduleFile, downtime: Downtime) -> Plan {
   if downtime.record is some(file) {
-    return backlog.catch_up(load_record(loaded, file, downtime.at))
+    return backlog.catch_up(load_record_to_list(loaded, file, downtime.at))
   }
 
   since = downtime.since else panic("Downtime has either --since or --record")
@@ -170,85 +160,7 @@ fn plan_catch_up(loaded: ScheduleFile, downtime: Downtime) -> Plan {
   })
 }
 
-fn begin_record(loaded: ScheduleFile, options: NewRecord) {
-  text = record_files.text_of(records.begin(loaded.schedule, options.since.day_number()))
-  io.save_new(options.record.path(), text) catch e {
-    if e.reason is :exists { fail RecordExists { path: options.record.text() } }
-    fail WriteError.record(e)
-  }
-}
-
-type Change = finish(FinishedRun) | take_back(FinishedRun)
-
-// A refused `take-back` may be the repeat of one that wasn't synced. So this returns that refusal,
-// to be reported once the update is over.
-fn apply(change: Change, edit record: Record, edit text: Text) -> RecordError? {
-  match change {
-    :finish(run) => if record.finish(run) { record_files.append(edit text, :finished(run)) }
-    :take_back(run) => {
-      record.take_back(run) catch refusal { return refusal }
-      record_files.mark_taken_back(edit text, run)
-    }
-  }
-
-  none
-}
-
-// Updates take turns, and replace the whole file, since a line that was added in place could be
-// torn by a crash. They sync it even if its text is unchanged.
-fn change_record(loaded: ScheduleFile, change: Change, options: RecordNow) {
-  path = options.record.path()
-
-  // An update's failure doesn't tell reading from saving, so this tries a read first.
-  check_readable(path)
-  var was_read = false, refusal: RecordError? = none
-  io.update(path, saved => {
-    was_read = true
-    bytes = saved else fail io.error(path, :missing)
-    var text: Text = record_text(path, bytes)
-    var record = parse_record(loaded, text, options.at)
-    refusal = apply(change, edit record, edit text)
-    text.into_bytes()
-  }) catch io.Error(e) {
-    if e.reason is :missing | :not_utf8 { fail e }
-
-    // The disk may have failed during the wait for a turn.
-    if not was_read { check_readable(path) }
-    fail WriteError.record(e)
-  }
-
-  if refusal is some(e) { fail e }
-}
-
-fn check_readable(path: Path) {
-  // A pipe or a device may have no end, and the update refuses it anyway.
-  if io.stat(path)?.kind is none | some(:file | :folder) { _ = io.read(path) }
-}
-
-fn load_record(loaded: ScheduleFile, file: cli.File, at: Moment?) -> Record {
-  bytes = io.read(file.path())
-  record = parse_record(loaded, record_text(file.path(), bytes), at)
-  record.check_names()
-  record
-}
-
-fn record_text(path: Path, bytes: [u8]) -> Str {
-  if bytes.utf8() is some(text) { return text }
-
-  // A cut may fall inside a character.
-  if bytes.trim_partial_char().utf8() is not none { fail record_files.CutShort {} }
-  fail io.error(path, :not_utf8)
-}
-
-// The clock is read after the text, so a run that was added as the date changed isn't past tonight.
-fn parse_record(loaded: ScheduleFile, text: Str, at: Moment?) -> Record {
-  tonight = business_date(loaded.clock, at)
-  record_files.parse(text, loaded.schedule, tonight) catch record_files.ParseError(cause) {
-    fail BadRecord { cause }
-  }
-}
-
-fn load(file: cli.File) -> ScheduleFile { schedule_files.parse(io.read_text(file.path())) }
+fn load_schedule(file: cli.File) -> ScheduleFile { schedule_files.parse(io.read_text(file.path())) }
 
 fn business_date(clock: BusinessClock, at: Moment?) -> Day {
   clock.date_at(at else Clock.now()) else fail NoBusinessDate {}
@@ -290,9 +202,8 @@ fn lateness(due: Day, night: Day) -> Text {
   if night == due { "" } else { " (due {date_of(due)})" }
 }
 
-fn report(exit_code: u8, message: Str) -> u8 {
-  io.report(exit_code, "nightly: {system.unquoted_line(message)}")
-}
+// Messages go to standard error, so that they can't be taken for runs.
+fn print_message(message: Str) { Log.line("nightly: {system.unquoted_line(message)}") }
 
 // This prints the help itself, so that losing it is reported like any other lost output.
 fn read_and_carry_out() {
@@ -313,7 +224,8 @@ fn main() -> u8 {
       else => 1
     }
 
-    return report(exit_code, "{e}")
+    print_message("{e}")
+    return exit_code
   }
 
   0
