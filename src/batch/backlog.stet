@@ -1,8 +1,8 @@
 // What's left to run, going by a record. Call `Record.check_names` first, to notice a renamed job.
 pub module
 
+import ./catch_ups
 import ./days { Day, Span }
-import ./outages
 import ./placing
 import ./plans { NoWorkdayLeft, Plan }
 import ./records { Record }
@@ -11,16 +11,16 @@ import ./schedules { CalendarExpired, JobId }
 // Plans the nights from tonight until every job is back where the ordinary plan has it.
 pub fn catch_up(record: Record) -> Plan fails CalendarExpired | NoWorkdayLeft {
   claim if succeeds {
-    goes_on_from(result, record) and outages.ends_when_level(result)
+    goes_on_from(result, record) and catch_ups.ends_when_level(result)
   }
 
   claim if fails CalendarExpired(expired) {
-    outages.outlasts(record.schedule, first_uncovered(record), record.tonight, expired)
+    catch_ups.outlasts(record.schedule, first_uncovered(record), record.tonight, expired)
   }
 
   claim if fails NoWorkdayLeft(_) { not placing.is_open_at_the_end(record.schedule) }
 
-  var plan = outages.catch_up_from(record.schedule, first_uncovered(record), record.tonight)
+  var plan = catch_ups.catch_up_from(record.schedule, first_uncovered(record), record.tonight)
   plan.link_to(record.histories)
   plan
 }

@@ -1,6 +1,7 @@
-// Plans the catch-up after an outage.
+// Checks what an operator says of an outage, and has `catch_ups` plan the nights that make it up.
 pub module
 
+import ./catch_ups
 import ./days { Day, Span }
 import ./placing
 import ./plans { NoWorkdayLeft, Plan }
@@ -64,7 +65,7 @@ pub fn catch_up(schedule: Schedule, outage: Outage) -> Plan
         and is_possible(
           schedule,
           outage,
-          actual_firsts(schedule, outage, planned_firsts(schedule, outage.since)),
+          actual_firsts(schedule, outage, catch_ups.planned_firsts(schedule, outage.since)),
         ))
   }
 
@@ -73,9 +74,9 @@ pub fn catch_up(schedule: Schedule, outage: Outage) -> Plan
     schedule.expires_as(expired)
       and expired.last_date < days.last_day
       and (expired.last_date < outage.tonight
-        or lasts_past(
+        or catch_ups.lasts_past(
           schedule,
-          actual_firsts(schedule, outage, planned_firsts(schedule, outage.since)),
+          actual_firsts(schedule, outage, catch_ups.planned_firsts(schedule, outage.since)),
           outage.tonight,
           expired.last_date,
         ))
@@ -88,190 +89,16 @@ pub fn catch_up(schedule: Schedule, outage: Outage) -> Plan
     }
   }
 
-  claim if succeeds { ends_when_level(result) }
+  claim if succeeds { catch_ups.ends_when_level(result) }
 
   // These come first, so that a `since` that's after tonight is never blamed on a calendar.
   schedule.check_valid_on(outage.tonight)
   if outage.since > outage.tonight { fail OutageError.not_begun }
 
-  planned = planned_firsts(schedule, outage.since)
+  planned = catch_ups.planned_firsts(schedule, outage.since)
   actual = actual_firsts(schedule, outage, planned)
   check_possible(schedule, outage, actual)
-  plan_until_level(schedule, outage, planned, actual)
-}
-
-// Plans the catch-up of jobs that have covered just the dates before those in `firsts`. One that's
-// ahead of a supplier waits for it.
-internal fn catch_up_from(schedule: Schedule, firsts: [Int], tonight: Day) -> Plan {
-  require firsts.size == schedule.jobs.size
-  claim if succeeds {
-    begins_at(result, schedule, firsts, tonight) and ends_when_level(result)
-  }
-
-  claim if fails CalendarExpired(expired) { outlasts(schedule, firsts, tonight, expired) }
-  claim if fails NoWorkdayLeft(_) { not placing.is_open_at_the_end(schedule) }
-
-  planned = planned_firsts(schedule, tonight)
-  plan_until_level(schedule, Outage { since: tonight, tonight }, planned, firsts)
-}
-
-// `planned` is where each job should have stood as the outage began, and `actual` is where it
-// stands tonight.
-fn plan_until_level(schedule: Schedule, outage: Outage, planned: [Int], actual: [Int]) -> Plan {
-  proved require planned.size == actual.size == schedule.jobs.size
-  proved require outage.since <= outage.tonight
-  proved require every ordinary: Plan {
-    if is_usual(ordinary, schedule, outage.since) { stands_at(ordinary, planned, outage.since) }
-  }
-
-  claim if succeeds { begins_at(result, schedule, actual, outage.tonight) }
-  claim if succeeds { ends_when_level(result) and result.recorded.is_empty() }
-  claim if fails CalendarExpired(expired) { outlasts(schedule, actual, outage.tonight, expired) }
-  claim if fails NoWorkdayLeft(_) { not placing.is_open_at_the_end(schedule) }
-
-  // This looks twice as far ahead each time, until it finds the night on which the two plans meet.
-  var next = outage.tonight, step = 1
-  loop {
-    invariant outage.tonight <= next <= days.last_day and step >= 1
-    invariant lasts_past(schedule, actual, outage.tonight, next - 1)
-    decreases 2 * (days.last_day - next) + Int(step > 1)
-
-    horizon = min(next + step - 1, days.last_day)
-    (usual, resumed) = (
-      Plan.resume(copy schedule, planned, Span { first: outage.since, last: horizon }),
-      Plan.resume(copy schedule, actual, Span { first: outage.tonight, last: horizon }),
-    ) catch e {
-      // The plans may meet before a calendar ends or the workdays run out, so look less far.
-      if step == 1 { fail e }
-      step = 1
-      continue
-    }
-
-    if meeting_night(resumed, usual) is some(last) {
-      plan = Plan.resume(schedule, actual, Span { first: outage.tonight, last })
-      proof stands_in(plan, resumed, usual)
-      return plan
-    }
-
-    if horizon == days.last_day {
-      proof stands_in(resumed, resumed, usual)
-      return resumed
-    }
-
-    proof goes_on(resumed, usual, actual)
-    next = horizon + 1
-    step *= 2
-  }
-}
-
-// A catch-up and the ordinary plan of the nights after it list each date once, from the first that
-// a job hadn't covered to the last that it would have covered with no outage. They list no others.
-pub proof fn repeats_and_skips_no_date(
-  schedule: Schedule,
-  outage: Outage,
-  plan: Plan,
-  after: Plan,
-  id: JobId,
-  day: Day,
-) {
-  require catch_up(schedule, outage) returns made and identical(made, plan)
-  require is_usual(after, schedule, plan.nights.last) and after.nights.first == plan.nights.last + 1
-  require id < schedule.jobs.size
-  claim progress.times_listed(plan.runs(), id, day) + progress.times_listed(after.runs(), id, day)
-    == Int(plan.tracks[id].first <= day and after.tracks[id].has_covered(day, after.nights.last))
-
-  progress.nothing_before(plan, outage.tonight - 1)
-  progress.no_date_is_repeated_or_skipped(plan, after, id, day)
-}
-
-// An ordinary plan of the schedule, which lasts until this night or longer.
-pub spec fn is_usual(plan: Plan, schedule: Schedule, night: Int) -> Bool {
-  plan.is_ordinary() and identical(plan.schedule, schedule) and night <= plan.nights.last
-}
-
-// It's over on the first night that leaves each job just where any ordinary plan has it.
-pub spec fn ends_when_level(plan: Plan) -> Bool {
-  every ordinary: Plan {
-    if is_usual(ordinary, plan.schedule, plan.nights.last) {
-      (plan.nights.last == days.last_day or progress.agree(plan, ordinary, plan.nights.last))
-        and every night in plan.nights.first..plan.nights.last {
-          not progress.agree(plan, ordinary, night)
-        }
-    }
-  }
-}
-
-// Each job's track begins at its date in `firsts`, and nothing is put on a night that has passed.
-pub spec fn begins_at(plan: Plan, schedule: Schedule, firsts: [Int], tonight: Int) -> Bool {
-  identical(plan.schedule, schedule)
-    and plan.nights.first == tonight
-    and firsts.size == plan.tracks.size
-    and every id, track in plan.tracks {
-      track.first == firsts[id] and every run in track.runs { tonight <= run.night }
-    }
-}
-
-// A catch-up that begins tonight from `firsts` wouldn't be over by the earliest last date.
-pub spec fn outlasts(
-  schedule: Schedule,
-  firsts: [Int],
-  tonight: Int,
-  expired: CalendarExpired,
-) -> Bool {
-  schedule.expires_as(expired)
-    and expired.last_date < days.last_day
-    and lasts_past(schedule, firsts, tonight, expired.last_date)
-}
-
-// The plan begins tonight, with each job at its date in `firsts`.
-spec fn resumes(plan: Plan, schedule: Schedule, firsts: [Int], tonight: Int) -> Bool {
-  identical(plan.schedule, schedule)
-    and plan.nights.first == tonight
-    and stands_at(plan, firsts, tonight)
-}
-
-// The plan's last night leaves some job where no ordinary plan has it.
-spec fn is_off_plan(plan: Plan) -> Bool {
-  every ordinary: Plan {
-    if is_usual(ordinary, plan.schedule, plan.nights.last) {
-      not progress.agree(plan, ordinary, plan.nights.last)
-    }
-  }
-}
-
-// A catch-up that begins tonight from `firsts` isn't over on any night up to this one.
-spec fn lasts_past(schedule: Schedule, firsts: [Int], tonight: Int, night: Int) -> Bool {
-  every plan: Plan {
-    if resumes(plan, schedule, firsts, tonight) and plan.nights.last <= night { is_off_plan(plan) }
-  }
-}
-
-// Each job has covered just the dates before its one in `firsts` when this night begins.
-spec fn stands_at(plan: Plan, firsts: [Int], night: Int) -> Bool {
-  firsts.size == plan.tracks.size and every id, track in plan.tracks {
-    every day: Int { track.has_covered(day, night - 1) == (day < firsts[id]) }
-  }
-}
-
-// Returns each job's first uncovered date, if every night before this one went as planned.
-fn planned_firsts(schedule: Schedule, night: Day) -> List<Int> {
-  claim (fails CalendarExpired(_)) == not schedule.is_valid_on(night)
-  claim if fails NoWorkdayLeft(_) { not placing.is_open_at_the_end(schedule) }
-  claim if succeeds { result.size == schedule.jobs.size }
-  claim if succeeds {
-    every ordinary: Plan {
-      if is_usual(ordinary, schedule, night) { stands_at(ordinary, result, night) }
-    }
-  }
-
-  plan = Plan(schedule, Span { first: night, last: night })
-  prove every ordinary: Plan {
-    if is_usual(ordinary, schedule, night) { progress.agree(plan, ordinary, night - 1) }
-  } by {
-    progress.ordinary_plans_agree(plan, ordinary, night - 1)
-  }
-
-  plan.tracks.map(track => track.end_before(night))
+  catch_ups.plan_until_level(schedule, outage.since, outage.tonight, planned, actual)
 }
 
 fn actual_firsts(schedule: Schedule, outage: Outage, planned: [Int]) -> List<Int> {
@@ -313,90 +140,23 @@ fn check_possible(schedule: Schedule, outage: Outage, firsts: [Int]) {
   }
 }
 
-// Returns the first of `a`'s nights after which both plans have each job at the same date.
-fn meeting_night(a: Plan, b: Plan) -> Day? {
-  proved require identical(a.schedule, b.schedule)
-  claim if result is some(night) { a.nights.has(night) and progress.agree(a, b, night) }
-  claim every night in a.nights.first..(result else a.nights.last + 1) {
-    not progress.agree(a, b, night)
-  }
+// A catch-up and the ordinary plan of the nights after it list each date once, from the first that
+// a job hadn't covered to the last that it would have covered with no outage. They list no others.
+pub proof fn repeats_and_skips_no_date(
+  schedule: Schedule,
+  outage: Outage,
+  plan: Plan,
+  after: Plan,
+  id: JobId,
+  day: Day,
+) {
+  require catch_up(schedule, outage) returns made and identical(made, plan)
+  require catch_ups.is_usual(after, schedule, plan.nights.last)
+    and after.nights.first == plan.nights.last + 1
+  require id < schedule.jobs.size
+  claim progress.times_listed(plan.runs(), id, day) + progress.times_listed(after.runs(), id, day)
+    == Int(plan.tracks[id].first <= day and after.tracks[id].has_covered(day, after.nights.last))
 
-  for night in a.nights.first..a.nights.last + 1 {
-    if are_level(a, b, night) { return night }
-  }
-
-  none
-}
-
-// Whether both plans have each job at the same date when this night is over.
-fn are_level(a: Plan, b: Plan, night: Day) -> Bool {
-  proved require identical(a.schedule, b.schedule)
-  claim result == progress.agree(a, b, night)
-
-  for id, track in a.tracks {
-    (end, other_end) = (track.end_before(night + 1), b.tracks[id].end_before(night + 1))
-    if end != other_end {
-      spec day = min(end, other_end)
-      prove track.has_covered(day, night) != b.tracks[id].has_covered(day, night)
-      return false
-    }
-  }
-
-  true
-}
-
-// The search compares `resumed` with `usual`, but the caller gets `plan` and goes on with an
-// ordinary one. That makes no difference.
-proof fn stands_in(plan: Plan, resumed: Plan, usual: Plan) {
-  require identical(plan.schedule, resumed.schedule) and identical(plan.schedule, usual.schedule)
-  require usual.nights.first <= plan.nights.first == resumed.nights.first
-  require plan.nights.last <= min(resumed.nights.last, usual.nights.last)
-  require progress.agree(plan, resumed, plan.nights.first - 1)
-  require every ordinary: Plan {
-    if is_usual(ordinary, plan.schedule, usual.nights.first) {
-      progress.agree(usual, ordinary, usual.nights.first - 1)
-    }
-  }
-
-  claim every ordinary: Plan {
-    if is_usual(ordinary, plan.schedule, plan.nights.last) {
-      every night in plan.nights.first..plan.nights.last + 1 {
-        progress.agree(plan, ordinary, night) == progress.agree(resumed, usual, night)
-      }
-    }
-  } by {
-    prove every night in plan.nights.first..plan.nights.last + 1 {
-      progress.agree(plan, ordinary, night) == progress.agree(resumed, usual, night)
-    } by {
-      progress.go_on_agreeing(plan, resumed, plan.nights.first, night)
-      progress.go_on_agreeing(usual, ordinary, usual.nights.first, night)
-    }
-  }
-}
-
-// If the search's two plans haven't met, nor would any others that begin as they do.
-proof fn goes_on(resumed: Plan, usual: Plan, firsts: [Int]) {
-  require identical(resumed.schedule, usual.schedule)
-  require usual.nights.first <= resumed.nights.first and usual.nights.last == resumed.nights.last
-  require stands_at(resumed, firsts, resumed.nights.first)
-  require every ordinary: Plan {
-    if is_usual(ordinary, usual.schedule, usual.nights.first) {
-      progress.agree(usual, ordinary, usual.nights.first - 1)
-    }
-  }
-
-  require every night in resumed.nights.first..resumed.nights.last + 1 {
-    not progress.agree(resumed, usual, night)
-  }
-
-  claim lasts_past(resumed.schedule, firsts, resumed.nights.first, resumed.nights.last)
-
-  prove every plan: Plan {
-    if resumes(plan, resumed.schedule, firsts, resumed.nights.first)
-        and plan.nights.last <= resumed.nights.last {
-      is_off_plan(plan)
-    }
-  } by {
-    stands_in(plan, resumed, usual)
-  }
+  progress.nothing_before(plan, outage.tonight - 1)
+  progress.no_date_is_repeated_or_skipped(plan, after, id, day)
 }
