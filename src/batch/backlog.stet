@@ -1,7 +1,7 @@
 // What's left to run, going by a record. Call `Record.check_names` first, to notice a renamed job.
 pub module
 
-import ./catch_ups
+import ./catch_ups { Position }
 import ./days { Day, Span }
 import ./placing
 import ./plans { NoWorkdayLeft, Plan }
@@ -15,12 +15,13 @@ pub fn catch_up(record: Record) -> Plan fails CalendarExpired | NoWorkdayLeft {
   }
 
   claim if fails CalendarExpired(expired) {
-    catch_ups.outlasts(record.schedule, first_uncovered(record), record.tonight, expired)
+    catch_ups.outlasts(record.schedule, position_of(record), expired)
   }
 
   claim if fails NoWorkdayLeft(_) { not placing.is_open_at_the_end(record.schedule) }
 
-  var plan = catch_ups.catch_up_from(record.schedule, first_uncovered(record), record.tonight)
+  planned = catch_ups.planned_position(record.schedule, record.tonight)
+  var plan = catch_ups.plan_until_level(record.schedule, planned, position_of(record))
   plan.link_to(record.histories)
   plan
 }
@@ -35,7 +36,7 @@ pub fn tonight(record: Record) -> Plan fails CalendarExpired | NoWorkdayLeft {
   claim if fails NoWorkdayLeft(_) { not placing.is_open_at_the_end(record.schedule) }
 
   nights = Span { first: record.tonight, last: record.tonight }
-  var plan = Plan.resume(record.schedule, first_uncovered(record), nights)
+  var plan = Plan.resume(record.schedule, position_of(record).firsts, nights)
   plan.link_to(record.histories)
   plan
 }
@@ -54,7 +55,9 @@ pub proof fn lists_no_recorded_date(plan: Plan, record: Record) {
   claim every run in plan.runs() { record.histories[run.job].end <= run.dates.first }
 }
 
-fn first_uncovered(record: Record) -> List<Int> { record.histories.map(history => history.end) }
+fn position_of(record: Record) -> Position {
+  Position { night: record.tonight, firsts: record.histories.map(history => history.end) }
+}
 
 // `next` is none if the job is up to date.
 pub data JobStatus { job: Text, next: NextRun? }

@@ -1,7 +1,7 @@
 // Checks what an operator says of an outage, and has `catch_ups` plan the nights that make it up.
 pub module
 
-import ./catch_ups
+import ./catch_ups { Position, planned_position }
 import ./days { Day, Span }
 import ./placing
 import ./plans { NoWorkdayLeft, Plan }
@@ -65,7 +65,7 @@ pub fn catch_up(schedule: Schedule, outage: Outage) -> Plan
         and is_possible(
           schedule,
           outage,
-          actual_firsts(schedule, outage, catch_ups.planned_firsts(schedule, outage.since)),
+          actual_position(schedule, outage, planned_position(schedule, outage.since)).firsts,
         ))
   }
 
@@ -76,8 +76,7 @@ pub fn catch_up(schedule: Schedule, outage: Outage) -> Plan
       and (expired.last_date < outage.tonight
         or catch_ups.lasts_past(
           schedule,
-          actual_firsts(schedule, outage, catch_ups.planned_firsts(schedule, outage.since)),
-          outage.tonight,
+          actual_position(schedule, outage, planned_position(schedule, outage.since)),
           expired.last_date,
         ))
   }
@@ -95,14 +94,19 @@ pub fn catch_up(schedule: Schedule, outage: Outage) -> Plan
   schedule.check_valid_on(outage.tonight)
   if outage.since > outage.tonight { fail OutageError.not_begun }
 
-  planned = catch_ups.planned_firsts(schedule, outage.since)
-  actual = actual_firsts(schedule, outage, planned)
-  check_possible(schedule, outage, actual)
-  catch_ups.plan_until_level(schedule, outage.since, outage.tonight, planned, actual)
+  planned = planned_position(schedule, outage.since)
+  actual = actual_position(schedule, outage, planned)
+  check_possible(schedule, outage, actual.firsts)
+  catch_ups.plan_until_level(schedule, planned, actual)
 }
 
-fn actual_firsts(schedule: Schedule, outage: Outage, planned: [Int]) -> List<Int> {
-  List.filled_by(planned.size, id => first_uncovered(outage, schedule.jobs[id].name, planned[id]))
+// Returns where the jobs stand tonight, given where they should have stood as the outage began.
+fn actual_position(schedule: Schedule, outage: Outage, planned: Position) -> Position {
+  firsts = List.filled_by(planned.firsts.size, id => {
+    first_uncovered(outage, schedule.jobs[id].name, planned.firsts[id])
+  })
+
+  Position { night: outage.tonight, firsts }
 }
 
 fn first_uncovered(outage: Outage, job: Str, planned: Int) -> Int {
@@ -151,7 +155,7 @@ pub proof fn repeats_and_skips_no_date(
   day: Day,
 ) {
   require catch_up(schedule, outage) returns made and identical(made, plan)
-  require catch_ups.is_usual(after, schedule, plan.nights.last)
+  require catch_ups.is_ordinary_through(after, schedule, plan.nights.last)
     and after.nights.first == plan.nights.last + 1
   require id < schedule.jobs.size
   claim progress.times_listed(plan.runs(), id, day) + progress.times_listed(after.runs(), id, day)
