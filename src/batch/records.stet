@@ -87,7 +87,7 @@ internal fn Record.has_entry(self, id: JobId) -> Bool {
   @has_covered_entry[id] or not @histories[id].runs.is_empty()
 }
 
-fn Record.as_finished(self, run: Run) -> FinishedRun {
+internal fn Record.as_finished(self, run: Run) -> FinishedRun {
   FinishedRun { night: run.night, job: @schedule.jobs[run.job].name, dates: run.dates }
 }
 

@@ -17,12 +17,7 @@ pub fn accepts_in_order(edit record: Record, plan: Plan) -> Bool {
     invariant identical(record.schedule, plan.schedule) and record.tonight == plan.nights.last
     invariant has_reached(record, plan, runs, done)
 
-    finished = FinishedRun {
-      night: run.night,
-      job: plan.schedule.jobs[run.job].name,
-      dates: run.dates,
-    }
-
+    finished = record.as_finished(run)
     proof is_recorded_first(record, plan, runs, done, run.job, run.dates.first - 1)
     prove record.histories[run.job].end == run.dates.first
     prove every supplier in plan.schedule.suppliers[run.job] {
