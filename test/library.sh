@@ -17,7 +17,7 @@ reserves 2027-01-11 (waits for 1)
 END
 diff expected out
 
-# Each call in README.md's table, with each type that it takes, gives or fails with.
+# The calls in README.md's table that need no record, with the types that they take, give or fail with.
 cat > src/main.stet <<'END'
 import time
 import insurer/batch/calendars { Calendar }
@@ -74,7 +74,7 @@ c 2026-12-31 false
 END
 diff expected out
 
-# A record, from values alone and from its text.
+# The table's other calls, on a record that's made from values alone and from its text.
 cat > src/main.stet <<'END'
 import insurer/batch/backlog { JobStatus, NextRun, Readiness }
 import insurer/batch/days { Span }

@@ -22,6 +22,11 @@ pub fn banking() -> Calendar {
   }
 }
 
+// Unlike the insurer's, it doesn't respect month ends.
+pub fn premiums() -> Job {
+  Job { name: "premiums", rule: :every_workday, calendar: banking() }
+}
+
 // The spec's insurer, from 2027 on, with a daily job that needs the premiums too.
 pub fn insurer() -> Schedule {
   Schedule(day("2027-01-01"), [

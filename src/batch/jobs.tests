@@ -1,11 +1,7 @@
-import ./helpers { banking, span }
+import ./helpers { banking, premiums, span }
 
 fn portions(job: Job, first: Str, last: Str) -> List<Text> {
   job.portions(span(first, last)).map(portion => "{portion.dates} due {days.date_of(portion.due)}")
-}
-
-fn premiums() -> Job {
-  Job { name: "premiums", rule: :every_workday, calendar: banking() }
 }
 
 test "the run after a long weekend covers it" {

@@ -156,6 +156,22 @@ fn lived_through(listed: [Job], last: Date) -> Model {
   model
 }
 
+// Lives on from an outage that began on `since`, whose runs have fallen due already. Nothing goes
+// before `tonight`. Returns the nights from then to `last` that leave no trace of the outage.
+fn Model.catch_up(edit self, since: Date, tonight: Date, last: Date) -> List<Date> {
+  var undisturbed = lived_through(@jobs, plus(since, -1)), level_nights = List<Date>()
+  for night in since.through(last) {
+    undisturbed.fall_due(night)
+    undisturbed.work(night)
+    if night > since { @fall_due(night) }
+    if night < tonight { continue }
+    @work(night)
+    if @covered == undisturbed.covered { level_nights.push(night) }
+  }
+
+  level_nights
+}
+
 fn Made.text(self) -> Text {
   dates = @work.dates
   "{@work.job} {dates[0]} {dates[dates.size - 1]} due {@work.due} on {@night}"
@@ -232,7 +248,7 @@ test "a plan has the model's runs, nights, order and links" (
   expect_same_or_refused(plan, endings, schedule => Plan(schedule, nights))
 }
 
-// Takes back the runs after the first `count`, as if the machine had stopped there.
+// Leaves the runs after the first `count` waiting, as if the machine had stopped there.
 fn Model.undo_after(edit self, count: Size) {
   while @made.size > count and @made.pop() is some(made) {
     for date in made.work.dates { _ = @covered.swap_remove((made.work.job, date)) }
@@ -270,17 +286,11 @@ fn expect_catch_up(listed: [Job], outage: Outage, stopped: Model, endings: Endin
   plan = outages.catch_up(schedule, outage)
   after = Plan(schedule, Span { first: plan.nights.last + 1, last: plan.nights.last + 40 })
 
-  var model = Model { ..stopped, made: [] }, undisturbed = lived_through(listed, plus(since, -1))
-  for night in since.through(Date.from_day_number(after.nights.last)) {
-    undisturbed.fall_due(night)
-    undisturbed.work(night)
-    if night > since { model.fall_due(night) }
-    if night < tonight { continue }
-    model.work(night)
-
-    // It's over on the first night that leaves no trace of the outage.
-    expect (model.covered == undisturbed.covered) == (night.day_number() >= plan.nights.last)
-  }
+  // It's over on the first night that leaves no trace of the outage, and no later one has any.
+  (over, last_night) =
+    (Date.from_day_number(plan.nights.last), Date.from_day_number(after.nights.last))
+  var model = Model { ..stopped, made: [] }
+  expect model.catch_up(since, tonight, last_night) == over.through(last_night)
 
   expected = model.describe(tonight, model.made)
   catching_up = model.made.count(made => made.night.day_number() <= plan.nights.last)
@@ -491,7 +501,7 @@ test "a record gives the model's status, night and catch-up" (
   listed = jobs_of(sketches)
   tonight = date_at(offset)
   (ledger, record) = recorded(listed, pasts, tonight)
-  var undisturbed = lived_through(listed, plus(tonight, -1)), model = copy undisturbed
+  var model = lived_through(listed, plus(tonight, -1))
   model.fall_due(tonight)
   for job in listed {
     model.move_to(job.name, plus(ledger.first_uncovered(job.name, tonight), -1))
@@ -499,16 +509,13 @@ test "a record gives the model's status, night and catch-up" (
 
   expect backlog.status(record) == model.status(tonight)
 
-  plan = backlog.catch_up(record)
-  for night in tonight.through(Date.from_day_number(plan.nights.last)) {
-    undisturbed.fall_due(night)
-    undisturbed.work(night)
-    if night > tonight { model.fall_due(night) }
-    model.work(night)
-    if night == tonight { model.expect_listing(backlog.tonight(record), ledger) }
-    expect (model.covered == undisturbed.covered) == (night.day_number() == plan.nights.last)
-  }
+  var after_tonight = copy model
+  after_tonight.work(tonight)
+  after_tonight.expect_listing(backlog.tonight(record), ledger)
 
+  plan = backlog.catch_up(record)
+  over = Date.from_day_number(plan.nights.last)
+  expect model.catch_up(tonight, tonight, over) == [over]
   model.expect_listing(plan, ledger)
 }
 

@@ -1,15 +1,11 @@
 import ./calendars { Calendar }
-import ./helpers { banking, span }
+import ./helpers { premiums, span }
 
 // Returns the runs of the last job.
 fn runs(listed: [Job], first: Str, last: Str) -> List<Text> {
   nights = span(first, last)
   placed = place_all(Schedule(nights.first, listed), listed.map(_ => Int(nights.first)), nights)
   placed[listed.size - 1].runs.map(run => "{run.dates} on {days.date_of(run.night)}")
-}
-
-fn premiums() -> Job {
-  Job { name: "premiums", rule: :every_workday, calendar: banking() }
 }
 
 fn reserves() -> Job { Job { name: "reserves", rule: :daily, needs: ["premiums"] } }
