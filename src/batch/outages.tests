@@ -2,7 +2,7 @@ import ./calendars { Calendar }
 import ./days { MonthEnd }
 import ./helpers { banking, day, insurer, insurer_through, span }
 import ./jobs { Job }
-import ./model { Sketches, jobs_of }
+import ./models/sketches { Sketches, jobs_of }
 
 fn outage(since: Str, tonight: Str, done: [(Str, Str)] = []) -> Outage {
   Outage {

@@ -1,6 +1,6 @@
 import ./days
 import ./helpers { day, insurer }
-import ./model { Sketches, jobs_of }
+import ./models/sketches { Sketches, jobs_of }
 
 const example: [u8] = embed "../../examples/insurer.schedule"
 const top = "start 2027-01-01\ndate changes at 06:00 UTC\n"
