@@ -1,6 +1,7 @@
 start 2027-01-01
 date changes at 06:00 America/New_York
 
+# This isn't a real bank's calendar. It's valid through 2027, but lists only January's holidays.
 calendar banking
   workdays mon tue wed thu fri
   holidays 2027-01-01 2027-01-18  # repeat this line for more
