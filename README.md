@@ -1,102 +1,142 @@
 # Nightly Batch Business Dates
 
-Decides which batch jobs run each night, which dates each run covers and which earlier runs it has
-to wait for. After an outage, it lists the catch-up runs in order. It's a library, in src/batch/,
-with a small command. It starts no jobs, and all that it saves is a record of the runs that have
-finished, if you keep one.
+An insurer's nightly jobs follow different calendars. Premiums are collected on banking days, claims
+are loaded every day, and the books close on a month's third workday. This program decides which jobs
+run each night, which dates each run covers and which earlier runs it has to wait for, so that every
+job covers every date exactly once. After an outage, it lists the catch-up runs in order.
 
-## The command
+It's a library with a small command. It starts no jobs itself, and all that it saves is a record of
+the runs that have finished. Before you rely on it, read [its limits](#limits) and
+[what's proved](#whats-proved-and-whats-tested).
 
-Build it with `stet build`, which writes tmp/main. These examples use examples/insurer.schedule.
+## The words that it uses
 
-    $ tmp/main plan examples/insurer.schedule --from 2027-01-31 --through 2027-02-01
-    2027-01-31 claims 2027-01-31
-    2027-02-01 premiums 2027-01-30..2027-01-31
-    2027-02-01 premiums 2027-02-01
-    2027-02-01 claims 2027-02-01
-    2027-02-01 reserves 2027-01-30 (due 2027-01-30)
-      after premiums 2027-01-30..2027-01-31 on 2027-02-01
-      after claims 2027-01-30 on 2027-01-30
-    ...
+- A **night** is one business date. It lasts from an hour that you choose until that hour on the next
+  day. So if the date changes at 06:00, then 02:00 on Saturday is still Friday's night.
+- A **run** is one job processing, or *covering*, a span of dates. Monday's premiums cover Saturday,
+  Sunday and Monday.
+- A run is **due** on the night when its job's rule asks for it, such as on every workday.
+- A job's **suppliers** are the jobs that it needs. They have to cover a date before it does.
+- A run is **held** if it's due, but its calendar is closed or a supplier hasn't covered its dates. It
+  goes on the first workday on which it can, and never before it's due.
 
-A line has a run's night, its job and its dates, and the runs that it waits for are below it. The
-lines are in an order in which they can be run. Here the month end splits Monday's premiums in two,
-and Saturday's reserves are held until Monday, when Saturday's premiums are collected.
+## Running a night
 
-`tonight` lists the runs of the current business date. `--at` stands in for the clock.
+Build the command with `stet build`, which writes tmp/main. The examples on this page run as shown,
+in order, from the project's top. They use `--at` to stand in for the clock, so leave that out in
+real use.
 
-    $ tmp/main tonight examples/insurer.schedule --at 2027-01-10T02:00:00-05:00
-    2027-01-09 claims 2027-01-09
+A schedule describes the calendars and the jobs. In this one, `premiums` and `claims` are the
+suppliers of `reserves`.
 
-`catch-up` takes the first night that didn't go as planned, and assumes that nothing has run since.
-For a job that got further, or not as far, give the last date that it covered with `--done`.
+```console
+$ cat examples/insurer.schedule
+start 2027-01-01
+date changes at 06:00 America/New_York
 
-    $ tmp/main catch-up examples/insurer.schedule --since 2027-01-08 --done claims=2027-01-08 --at 2027-01-09T20:00:00-05:00
-    2027-01-09 claims 2027-01-09
-    2027-01-10 claims 2027-01-10
-    2027-01-11 premiums 2027-01-08 (due 2027-01-08)
-    2027-01-11 premiums 2027-01-09..2027-01-11
-    ...
-    nightly: back on plan after the night of 2027-01-11
+# This isn't a real bank's calendar. It's valid through 2027, but lists only January's holidays.
+calendar banking
+  workdays mon tue wed thu fri
+  holidays 2027-01-01 2027-01-18  # repeat this line for more
+  valid through 2027-12-31  # move this on when the next year's holidays are listed
 
-The list includes the ordinary runs of those nights. **Follow it in place of `tonight` until it's
-over,** since `plan` and `tonight` assume that every earlier night went as the file says. Without
-`--record`, which is described below, the program doesn't know what has run, so:
-- Keep the list. If you ask again, as after a second outage, give a `--done` for each job that has
-  run since `--since`, or its runs are listed again.
-- Once it's over, an `after` line still shows a caught-up run as it was first planned. Match it by
-  its job and last date, and not by its night.
-- If an edit to the file changes a night that has passed, go on with `catch-up` and a `--done` for
-  each job that it affects. Adding a job does that, and a new holiday can: closing a month's last
-  workday moves `on workday 1 from end` to the workday before.
+job premiums
+  follows banking
+  runs every workday
+  respects month ends
+
+job claims
+  runs daily
+
+job reserves
+  runs daily
+  needs premiums claims
+
+job close
+  follows banking
+  runs on workday 3
+  covers through previous month
+  needs premiums
+```
+
+**Begin a record,** just once. It takes every night before `--since` to have gone as planned. Here
+the first night is Thursday, January 7.
+
+```console
+$ S=examples/insurer.schedule
+$ tmp/main begin-record $S --record tmp/runs.txt --since 2027-01-07
+```
+
+**List tonight's runs.** A line has a run's night, its job and its dates, and the runs that it waits
+for are below it. The lines are in an order in which they can be run.
+
+```console
+$ THURSDAY="--record tmp/runs.txt --at 2027-01-07T20:00:00-05:00"
+$ tmp/main tonight $S $THURSDAY
+2027-01-07 premiums 2027-01-07
+2027-01-07 claims 2027-01-07
+2027-01-07 reserves 2027-01-07
+  after premiums 2027-01-07 on 2027-01-07
+  after claims 2027-01-07 on 2027-01-07
+```
+
+**Report each run** when it has finished, by giving its line to `finished`. Then `status` shows that
+nothing is left.
+
+```console
+$ tmp/main finished $S 2027-01-07 premiums 2027-01-07 $THURSDAY
+$ tmp/main finished $S 2027-01-07 claims 2027-01-07 $THURSDAY
+$ tmp/main finished $S 2027-01-07 reserves 2027-01-07 $THURSDAY
+$ tmp/main status $S $THURSDAY
+premiums up to date
+claims up to date
+reserves up to date
+close up to date
+```
 
 The exit code is 1 if the schedule, the nights, the outage, the record or a run is refused, 2 for a
 bad command line or a file that can't be read, and 3 if output was lost or the record can't be
-saved. A closed pipe ends it by SIGPIPE.
+saved. A closed pipe ends the command by SIGPIPE.
 
-## A failed night, with a record
+## When a night fails
 
-Begin a record once, as if every night before `--since` went as planned. Then report each run with
-`finished`, giving its night, job and dates. On Friday the claims finish, but the premiums fail.
+On Friday the claims finish, but the premiums fail. On Saturday, `status` shows each job's next run,
+and whether its calendar is `closed`, it `waits for` suppliers or it's `ready`. `tonight` lists just
+what can run.
 
-    $ S=examples/insurer.schedule
-    $ tmp/main begin-record $S --record runs.txt --since 2027-01-08
-    $ tmp/main finished $S 2027-01-08 claims 2027-01-08 --record runs.txt --at 2027-01-08T20:00:00-05:00
+```console
+$ FRIDAY="--record tmp/runs.txt --at 2027-01-08T20:00:00-05:00"
+$ tmp/main finished $S 2027-01-08 claims 2027-01-08 $FRIDAY
+$ SATURDAY="--record tmp/runs.txt --at 2027-01-09T20:00:00-05:00"
+$ tmp/main status $S $SATURDAY
+premiums 2027-01-08 (due 2027-01-08) closed
+claims 2027-01-09 ready
+reserves 2027-01-08 (due 2027-01-08) waits for premiums
+close up to date
+$ tmp/main tonight $S $SATURDAY
+2027-01-09 claims 2027-01-09
+```
 
-On Saturday, `status` shows each job's next run, and whether it's `closed`, `waits for` suppliers or
-is `ready`. `tonight` lists just what can run.
+The weekend's claims finish. On Monday the bank is open, and the missed runs are in the list. Their
+`after` lines, or *links*, name the runs as they really go. `catch-up --record` would have shown this
+on Saturday, since it lists every night until all the jobs are back on plan.
 
-    $ tmp/main status $S --record runs.txt --at 2027-01-09T20:00:00-05:00
-    premiums 2027-01-08 (due 2027-01-08) closed
-    claims 2027-01-09 ready
-    reserves 2027-01-08 (due 2027-01-08) waits for premiums
-    close up to date
-    $ tmp/main tonight $S --record runs.txt --at 2027-01-09T20:00:00-05:00
-    2027-01-09 claims 2027-01-09
-
-The weekend's claims finish. On Monday the bank is open, and the missed runs are in the list, with
-links to the runs that were really made. `catch-up --record` would have shown that on Saturday.
-
-    $ MONDAY="--record runs.txt --at 2027-01-11T20:00:00-05:00"
-    $ tmp/main finished $S 2027-01-09 claims 2027-01-09 $MONDAY
-    $ tmp/main finished $S 2027-01-10 claims 2027-01-10 $MONDAY
-    $ tmp/main tonight $S $MONDAY
-    2027-01-11 premiums 2027-01-08 (due 2027-01-08)
-    2027-01-11 premiums 2027-01-09..2027-01-11
-    2027-01-11 claims 2027-01-11
-    2027-01-11 reserves 2027-01-08 (due 2027-01-08)
-      after premiums 2027-01-08 on 2027-01-11
-      after claims 2027-01-08 on 2027-01-08
-    ...
-    $ tmp/main finished $S 2027-01-11 premiums 2027-01-08 $MONDAY
-    $ tmp/main finished $S 2027-01-11 premiums 2027-01-09..2027-01-11 $MONDAY
-    $ tmp/main finished $S 2027-01-11 claims 2027-01-11 $MONDAY
-    $ tmp/main finished $S 2027-01-11 reserves 2027-01-08..2027-01-11 $MONDAY
-    $ tmp/main status $S $MONDAY
-    premiums up to date
-    claims up to date
-    reserves up to date
-    close up to date
+```console
+$ MONDAY="--record tmp/runs.txt --at 2027-01-11T20:00:00-05:00"
+$ tmp/main finished $S 2027-01-09 claims 2027-01-09 $MONDAY
+$ tmp/main finished $S 2027-01-10 claims 2027-01-10 $MONDAY
+$ tmp/main tonight $S $MONDAY | head -n 6
+2027-01-11 premiums 2027-01-08 (due 2027-01-08)
+2027-01-11 premiums 2027-01-09..2027-01-11
+2027-01-11 claims 2027-01-11
+2027-01-11 reserves 2027-01-08 (due 2027-01-08)
+  after premiums 2027-01-08 on 2027-01-11
+  after claims 2027-01-08 on 2027-01-08
+$ tmp/main finished $S 2027-01-11 premiums 2027-01-08 $MONDAY
+$ tmp/main finished $S 2027-01-11 premiums 2027-01-09..2027-01-11 $MONDAY
+$ tmp/main finished $S 2027-01-11 claims 2027-01-11 $MONDAY
+$ tmp/main finished $S 2027-01-11 reserves 2027-01-08..2027-01-11 $MONDAY
+```
 
 A run needn't be due or whole, and here four days of reserves were run by hand as one. `finished`
 refuses a run if:
@@ -113,82 +153,87 @@ repeat the command after a crash, or an exit with 3.
 On Tuesday it turns out that Monday's claims read a bad file. `take-back` takes a job's last run, by
 its exact night and dates. The reserves were worked out from those claims, so they have to go first.
 
-    $ TUESDAY="--record runs.txt --at 2027-01-12T09:00:00-05:00"
-    $ tmp/main take-back $S 2027-01-11 claims 2027-01-11 $TUESDAY
-    nightly: claims 2027-01-11 on 2027-01-11 has supplied reserves, whose runs of those dates have to be taken back first
-    $ tmp/main take-back $S 2027-01-11 reserves 2027-01-08..2027-01-11 $TUESDAY
-    $ tmp/main take-back $S 2027-01-11 claims 2027-01-11 $TUESDAY
+```console
+$ TUESDAY="--record tmp/runs.txt --at 2027-01-12T09:00:00-05:00"
+$ tmp/main take-back $S 2027-01-11 claims 2027-01-11 $TUESDAY
+nightly: claims 2027-01-11 on 2027-01-11 has supplied reserves, whose runs of those dates have to be taken back first
+$ tmp/main take-back $S 2027-01-11 reserves 2027-01-08..2027-01-11 $TUESDAY
+$ tmp/main take-back $S 2027-01-11 claims 2027-01-11 $TUESDAY
+```
 
 Those dates are owed again, like any missed run's, and may even be made again on the same night. The
 old lines stay for the auditors.
 
-    $ tmp/main status $S $TUESDAY
-    premiums 2027-01-12 ready
-    claims 2027-01-11 (due 2027-01-11) ready
-    reserves 2027-01-08 (due 2027-01-08) ready
-    close up to date
-    $ tmp/main finished $S 2027-01-12 claims 2027-01-11 $TUESDAY
-    $ tmp/main finished $S 2027-01-12 reserves 2027-01-08..2027-01-11 $TUESDAY
-    $ tail -n 4 runs.txt
-    # taken back: 2027-01-11 claims 2027-01-11
-    # taken back: 2027-01-11 reserves 2027-01-08..2027-01-11
-    2027-01-12 claims 2027-01-11
-    2027-01-12 reserves 2027-01-08..2027-01-11
+```console
+$ tmp/main status $S $TUESDAY
+premiums 2027-01-12 ready
+claims 2027-01-11 (due 2027-01-11) ready
+reserves 2027-01-08 (due 2027-01-08) ready
+close up to date
+$ tmp/main finished $S 2027-01-12 claims 2027-01-11 $TUESDAY
+$ tmp/main finished $S 2027-01-12 reserves 2027-01-08..2027-01-11 $TUESDAY
+$ tail -n 4 tmp/runs.txt
+# taken back: 2027-01-11 claims 2027-01-11
+# taken back: 2027-01-11 reserves 2027-01-08..2027-01-11
+2027-01-12 claims 2027-01-11
+2027-01-12 reserves 2027-01-08..2027-01-11
+```
 
 `take-back` refuses:
-- an unknown job, dates under `covered`, part of a run, or a run that isn't recorded;
+- an unknown job, dates from before the record began, part of a run, or a run that isn't recorded;
 - a run that isn't its job's last. Take back the later ones first;
 - a run that has supplied another: a job that needs it has a recorded run with any of its dates, on
   the same night or later. Take that one back first.
 
 After a crash, or an exit with 3, repeat the command. If it had worked, the run is refused, and an
 earlier one is never taken back. That refusal only comes once the record is safely on disk, and until
-then the command exits with 3. A run is known only by its night, job and dates, though. So a late
-retry of `finished` records it again, and a late repeat of `take-back` takes back a rerun on the same
-night.
+then the command exits with 3.
 
-## The record's file
+## Planning without a record
 
-Comments and blank lines are as in a schedule. A job with no line has covered nothing.
+`plan` lists the runs of any nights, as if every earlier night went as planned. Here the month end
+splits Monday's premiums in two, and Saturday's reserves are held until Monday, when Saturday's
+premiums are collected.
 
-| Line | Meaning |
-|-|-|
-| `covered claims 2027-01-07` | Only as a job's first line. How far it had got before the record began. No run is linked to these dates |
-| `2027-01-11 premiums 2027-01-09..2027-01-11` | A finished run's night, job and dates |
-| `# taken back: 2027-01-11 claims 2027-01-11` | A run that was taken back. Like any comment, it changes no answer |
+```console
+$ tmp/main plan $S --from 2027-01-31 --through 2027-02-01 | head -n 7
+2027-01-31 claims 2027-01-31
+2027-02-01 premiums 2027-01-30..2027-01-31
+2027-02-01 premiums 2027-02-01
+2027-02-01 claims 2027-02-01
+2027-02-01 reserves 2027-01-30 (due 2027-01-30)
+  after premiums 2027-01-30..2027-01-31 on 2027-02-01
+  after claims 2027-01-30 on 2027-01-30
+```
 
-A line is refused, with its number, if it's malformed, skips or repeats a job's dates, or goes past
-tonight. You can edit jobs and calendars: a removed job's lines are ignored, old runs aren't judged
-again, and a job that's ahead of a new supplier waits for it. A new job begins at the schedule's
-start, unless you give it a `covered` line.
+Without `--record`, `tonight` does the same for the current night.
 
-**A rename looks just like removing one job and adding another.** So if the record has a line for a
-job that isn't in the schedule, while a job of the schedule has no line, `tonight`, `catch-up` and
-`status` list nothing and exit with 1. Comments don't count as lines. Either rename the old lines, or
-give the new job a `covered` line, to the eve of the start if it owes every date. `finished` and
-`take-back` aren't refused for this, and a run that's recorded under the new name counts as its line.
-**Swapped or reused names aren't noticed:** a job takes over whatever lines have its name.
+```console
+$ tmp/main tonight $S --at 2027-01-10T02:00:00-05:00
+2027-01-09 claims 2027-01-09
+```
 
-**A record that's empty, or doesn't end with a line break, may have been cut short.** Every command
-that reads it exits with 1 and leaves it alone. Check it against what really ran, put back what's
-missing, and end it with a line break. **A cut between two lines isn't noticed,** so the runs after
-it are owed again.
+`catch-up` then takes the first night that didn't go as planned, and assumes that nothing has run
+since. For a job that got further, or not as far, give the last date that it covered with `--done`.
 
-**Moving `start` may spoil a record.** A job's first line is refused if it's `covered` to before the
-eve of the new start, or if it's a run that doesn't begin on the new start.
+```console
+$ tmp/main catch-up $S --since 2027-01-08 --done claims=2027-01-08 --at 2027-01-09T20:00:00-05:00 > tmp/list.txt
+nightly: back on plan after the night of 2027-01-11
+$ head -n 4 tmp/list.txt
+2027-01-09 claims 2027-01-09
+2027-01-10 claims 2027-01-10
+2027-01-11 premiums 2027-01-08 (due 2027-01-08)
+2027-01-11 premiums 2027-01-09..2027-01-11
+```
 
-`finished` and `take-back` replace the whole file, so they need to write in the file's folder. Those
-that run on one machine take turns. An editor doesn't, so edit the file only while neither is running.
-With a year's record of 1,000 daily jobs, each command takes about a tenth of a second. `begin-record`
-and `catch-up` also plan from the schedule's start, which adds about 0.3 seconds for every ten years.
+The list includes the ordinary runs of those nights. **Keep it, and follow it in place of `tonight`
+until it's over.**
 
 ## The schedule file
 
 Indentation is optional. Calendars and jobs can come in any order. A `#` that begins a word begins a
 comment, and any other is part of its word. So `PAY#1` is a name, and `runs daily#note` is refused.
 A job's name has to go on a command line, so it can't begin with a dash or have a NUL character.
-It has no longest size, but Linux passes no argument of 128 KB or more, so `finished` can't be given one
-that long.
 
 | Line | Meaning |
 |-|-|
@@ -210,11 +255,35 @@ calendar that any job follows, due or not. A catch-up's last night is the one on
 over. Up to that date, the line changes no answer. To renew a calendar, add its holidays and move
 the date on.
 
-    $ tmp/main tonight examples/insurer.schedule --at 2028-01-17T20:00:00-05:00
-    nightly: premiums follows a calendar that's only valid through 2027-12-31
+```console
+$ tmp/main tonight $S --at 2028-01-17T20:00:00-05:00
+nightly: premiums follows a calendar that's only valid through 2027-12-31
+```
 
-**A calendar without `valid through` has no end.** Once its listed holidays run out, its jobs are
-planned on bank holidays, with no warning.
+## The record's file
+
+Comments and blank lines are as in a schedule. A job with no line has covered nothing.
+
+| Line | Meaning |
+|-|-|
+| `covered claims 2027-01-07` | Only as a job's first line. How far it had got before the record began. No run is linked to these dates |
+| `2027-01-11 premiums 2027-01-09..2027-01-11` | A finished run's night, job and dates |
+| `# taken back: 2027-01-11 claims 2027-01-11` | A run that was taken back. Like any comment, it changes no answer |
+
+A line is refused, with its number, if it's malformed, skips or repeats a job's dates, or goes past
+tonight. You can edit jobs and calendars: a removed job's lines are ignored, old runs aren't judged
+again, and a job that's ahead of a new supplier waits for it. A new job begins at the schedule's
+start, unless you give it a `covered` line.
+
+**A rename looks just like removing one job and adding another.** So if the record has a line for a
+job that isn't in the schedule, while a job of the schedule has no line, `tonight`, `catch-up` and
+`status` list nothing and exit with 1. Comments don't count as lines. Either rename the old lines, or
+give the new job a `covered` line, to the eve of the start if it owes every date. `finished` and
+`take-back` aren't refused for this.
+
+**A record that's empty, or doesn't end with a line break, may have been cut short.** Every command
+that reads it exits with 1 and leaves it alone. Check it against what really ran, put back what's
+missing, and end it with a line break.
 
 ## The library
 
@@ -246,19 +315,72 @@ fails with `days.NotMonthEnd` for any other day of a month. A plan or a catch-up
 that date fails with `schedules.CalendarExpired`, which has the earliest last date and a job that it
 applies to.
 
-A plan is worked out from the schedule's start. For 1,000 jobs that have run for 20 years, tonight's
-takes about half a second and 300 MB. Checking a schedule takes time by the square of its jobs,
-which is about a second for 20,000.
+## Limits
+
+### What the record can't know
+- **A job that's still running isn't protected.** The record only has runs that have finished. If
+  claims are taken back and made again that night while reserves are still reading the bad ones,
+  `finished` accepts those reserves.
+- **A run is known only by its night, job and dates.** So once it's taken back, a late retry of
+  `finished` records it again, and a late repeat of `take-back` takes back a rerun on the same night.
+- **`begin-record` trusts `--since`,** even if it's after tonight. The runs of earlier nights are never
+  listed, and `take-back` can't undo that.
+- **A run that's recorded with a wrong clock stops every job.** If its night is still to come by the
+  right clock, every command refuses the record for that line. Take the run back with the same wrong
+  time in `--at`.
+
+### Keeping the record's file
+- **A hard link becomes a second record,** since `finished` and `take-back` replace the whole file. For
+  the same reason, they need to write in the file's folder.
+- **Only commands on one machine take turns.** An editor doesn't, and can lose a run, so edit the file
+  only while neither `finished` nor `take-back` can run.
+- **A cut between two lines isn't noticed,** so the runs after it are owed again.
+- **Stored runs aren't checked against calendars, suppliers or month ends.** So a line that's written by
+  hand can put a job ahead of its suppliers.
+
+### The schedule, and edits to it
+- **A schedule that's cut short is believed,** if what's left is well formed. A job that has lost its
+  `needs` line waits for nothing, and if no jobs are left, `tonight` lists nothing and exits with 0.
+- **A calendar has just the holidays that are listed, and without `valid through` it has no end.** Once
+  its holidays run out, its jobs are planned on bank holidays, with no warning.
+- **Swapped or reused names aren't noticed.** A job takes over whatever lines have its name. A run
+  that's recorded under a renamed job's new name counts as its line too, and so hides the rename.
+- **`take-back` goes by today's jobs and `needs`.** So a run can be taken back although it supplied a job
+  that has since been removed, no longer needs it, or has those dates under `covered`.
+- **Moving `start` may spoil a record.** A job's first line is refused if it's `covered` to before the
+  eve of the new start, or if it's a run that doesn't begin on the new start.
+
+### Without a record
+- **The program doesn't know what has run.** If you ask for a catch-up again, as after a second outage,
+  give a `--done` for each job that has run since `--since`, or its runs are listed again.
+- **After a catch-up, a link still shows a run as it was first planned,** with all its dates even if it
+  stopped partway. Match it by its job and last date, and not by its night.
+- **An edit that changes a past night can repeat or skip dates.** Adding a job changes past nights, and a
+  new holiday can: closing a month's last workday moves `on workday 1 from end` to the workday before.
+  Go on with `catch-up`, and a `--done` for each job that the edit affects.
+
+### Size and speed
+- A job's name has no longest size, but Linux passes no argument of 128 KB or more, so a name that long
+  can't be given to `finished`, `take-back` or `--done`.
+- A plan is worked out from the schedule's start. For 1,000 jobs that have run for 20 years, tonight's
+  takes about half a second and 300 MB.
+- With a year's record of 1,000 daily jobs, each command takes about a tenth of a second.
+  `begin-record` and `catch-up` also plan from the start, which adds about 0.3 seconds for every ten
+  years.
+- Checking a schedule takes time by the square of its jobs, which is about a second for 20,000.
 
 ## What's proved, and what's tested
 
-The proofs cover the library, from a list of jobs to a plan's runs and links. They're about calls
-that return. Indexes and arithmetic that aren't proved safe are checked at run time. Reading and
-saving files are only tested, and so is the command, except where it's named below.
+In short, the three main rules are proved of every plan and catch-up that the library makes. Each
+job's runs cover every date exactly once, a run never comes before the runs that supply its dates,
+and a job that respects month ends never covers two months in one run. It's also proved that a record
+in memory accepts no new run that breaks those rules, and that no date in it is listed again. Reading
+and saving files are only tested, including what a crash leaves. So is the command, except where it's
+named below.
 
-Each rule is proved for a schedule that stays the same. Without a record, an edit between two plans
-can repeat or skip dates. An *ordinary plan* is one that assumes that every earlier night went as
-planned, as `plan` does.
+The proofs go from a list of jobs to a plan's runs and links, for a schedule that stays the same.
+They're about calls that return. Indexes and arithmetic that aren't proved safe are checked at run
+time. An *ordinary plan* is one that assumes that every earlier night went as planned, as `plan` does.
 
 **Proved of every schedule**
 - It has just the jobs that it was given, unchanged. No two share a name, and each comes after the
@@ -314,9 +436,7 @@ planned, as `plan` does.
   none, `check_names` refuses the record. The command never plans from a record that fails that
   check. Getting the entries from the file's lines is only tested.
 
-These go by the jobs and `needs` in today's schedule. So a run can be taken back although it supplied
-a job that has since been removed, no longer needs it, or has those dates under `covered`. Stored
-runs, including those written by hand, aren't checked against calendars, suppliers or month ends.
+These go by the jobs and `needs` in today's schedule, and not by those that a run was made under.
 
 **Proved of a calendar's last date (`valid through`)**
 - A last date is a month's last day, and `MonthEnd` accepts every such day.
@@ -332,27 +452,40 @@ runs, including those written by hand, aren't checked against calendars, supplie
   When it begins if they skip that hour is only tested, in every built-in zone from 1800 to 2199.
 
 **Only tested**
-- That a sound list of jobs is accepted, and the order of a night's jobs where neither needs the
+- A sound list of jobs is accepted, and a night's jobs are in the right order where neither needs the
   other. These are compared with a model that lives through each night of generated schedules and
   outages, as are the runs, the links and the night on which a catch-up is over.
-- That a plan or a catch-up that's accepted is the very same list with last dates as without them,
-  run for run and link for link. That's compared on the same generated schedules and outages.
-- That no link is listed twice, and that a link in a plan after a catch-up ends on the same date as
-  a run that was really made. What's proved of links is about one plan's own runs.
-- Reading the file, by examples and by reading back generated schedules. That includes that a name
-  is read whole, and that a job gets every supplier that its `needs` lines name.
-- That the record's file loses no accepted run, that none is half recorded or half taken back, and
-  that none comes back once `take-back` has succeeded or refused its repeat. Simulations try a kill,
-  a power loss and a failing disk at each file operation, and commands that run at once.
-- That a record that's cut inside a line is refused. Each command is given a cut at every such byte.
-- That taking back marks the right line, and that the text then reads as if it never had that run.
-  That's by examples, and against the model.
-- Reading and writing the record's lines, and what `restore` makes of each entry, including which it
-  refuses or ignores. That's by examples, and by reading back generated entries.
-- Which jobs `check_names` names, that it refuses no other record, and that renaming a job's lines
-  brings back the same lists. That's by examples, and on generated records.
-- Where a new record has each job, each job's status, the order of links, and that tonight's plan is
-  the catch-up's first night. These are compared with the model, on generated schedules and records.
-- The command's arguments, output, messages and exit codes, by examples. Scripts run the built
-  program on 1,000 jobs, on 10,000 years, with a full disk and with 60 commands at once on a year's
-  record. They also record runs under odd names, and use the library from another project.
+- A plan or a catch-up that's accepted is the very same list with last dates as without them, run for
+  run and link for link. That's compared on the same generated schedules and outages.
+- No link is listed twice, and a link in a plan after a catch-up ends on the same date as a run that
+  was really made. What's proved of links is about one plan's own runs.
+- Reading a schedule is tested by examples, and by reading back generated schedules. That includes
+  that a name is read whole, and that a job gets every supplier that its `needs` lines name.
+- The record's file loses no accepted run, none is half recorded or half taken back, and none comes
+  back once `take-back` has succeeded or refused its repeat. Simulations try a kill, a power loss and
+  a failing disk at each file operation, and commands that run at once.
+- A record that's cut inside a line is refused. Each command is given a cut at every such byte.
+- Taking back marks the right line, and the text then reads as if it never had that run. That's tested
+  by examples, and against a model of the record.
+- Reading and writing the record's lines are tested by examples, and by reading back generated
+  entries. So is what `restore` makes of each entry, including which it refuses or ignores.
+- `check_names` names the right jobs and refuses no other record, and renaming a job's lines brings
+  back the same lists. That's tested by examples, and on generated records.
+- The models check where a new record has each job, each job's status, the order of links, and that
+  tonight's plan is the catch-up's first night, on generated schedules and records.
+- The command's arguments, output, messages and exit codes are tested by examples. Scripts run the
+  built program on 1,000 jobs, on 10,000 years, with a full disk and with 60 commands at once on a
+  year's record. They also record runs under odd names, use the library from another project, and
+  run the examples on this page.
+
+## Where the code is
+
+| Path | What's there |
+|-|-|
+| src/batch/ | The library, with each module's tests beside it. Begin with batch.stet, which lists the modules |
+| src/batch/models/ | Slow models of planning and of a record, and the tests that compare the library with them |
+| src/main.stet, src/saved_record.stet | The command, and how it reads and saves the record |
+| src/command_tests/ | The command's tests, with a file for each subject. Their shared helpers are in src/main.tests |
+| test/ | Scripts that run the built program |
+
+`stet prove --thorough` checks the proofs, and `stet test --thorough --scripts` runs every test.

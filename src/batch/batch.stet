@@ -7,4 +7,8 @@
 // - `records` keeps the runs that have finished in `histories`, and `record_files` has their text.
 // - `backlog` says what a record leaves to run.
 // - `clocks` finds the business date.
+//
+// The other modules are private. `placing` gives each run its night, `catch_ups` searches for a
+// catch-up's last night, and `file_lines` splits text into words. `progress` and `record_proofs`
+// hold only proofs.
 pub module
